@@ -1,0 +1,72 @@
+import ./story { Branch, Condition, Scene, Variable, always_true }
+
+const is_high: Condition = :between(0, 2, 2)
+
+// A story with one scene, and one variable that starts in the middle of its three values.
+fn market(text: List<Piece>, choices: List<Choice>) -> Story {
+  Story {
+    variables: [Variable { name: "trust", values: ["low", "fair", "high"], start: 1 }],
+    scenes: [Scene { line: 1, name: "market", text, choices }],
+  }
+}
+
+fn with_trust(value: Value) -> Situation { Situation { scene: 0, values: [value] } }
+fn choice_of(label: Str) -> Choice { Choice { line: 2, label: [:words(label)], target: 0 } }
+
+expect opening(market([], [])) == with_trust(1)
+expect tidy("\n a   b \n \n\nc \n") == "a b\nc"
+
+test "only the first branch that holds is shown" {
+  branches: List<Branch> = [
+    Branch { condition: is_high, pieces: [:words("She smiles.")] },
+    Branch { condition: always_true, pieces: [:words("Her trust is "), :value_of(0)] },
+  ]
+
+  story = market([:first_of(branches)], [])
+  expect view(story, with_trust(2)).wording.text == "She smiles."
+  expect view(story, with_trust(0)).wording.text == "Her trust is low"
+}
+
+test "a choice is only offered when its condition holds" {
+  story = market([], [Choice { ..choice_of("Ask"), condition: is_high }, choice_of("Wait")])
+  expect view(story, with_trust(1)).wording.labels == ["Wait"]
+  expect view(story, with_trust(2)).wording.labels == ["Ask", "Wait"]
+}
+
+test "an effect's condition sees the effects before it" {
+  effects: List<Effect> = [
+    Effect { line: 3, variable: 0, change: :raise },
+    Effect { line: 4, variable: 0, change: :set(0), condition: is_high },
+  ]
+
+  story = market([], [Choice { ..choice_of("Flatter"), effects }])
+  expect view(story, with_trust(0)).next == [with_trust(1)]
+  expect view(story, with_trust(1)).next == [with_trust(0)]
+}
+
+test "a variable can't go past either end" {
+  story = market([], [])
+  expect changed(story, Effect { line: 3, variable: 0, change: :lower }, 1) == 0
+  expect changed(story, Effect { line: 3, variable: 0, change: :lower }, 0) fails Mistake {
+    line: 3,
+    message: "can't lower 'trust', which is already 'low'",
+  }
+
+  expect changed(story, Effect { line: 3, variable: 0, change: :raise }, 2) fails Mistake {
+    line: 3,
+    message: "can't raise 'trust', which is already 'high'",
+  }
+}
+
+test "a reader is never stranded, or asked to make a choice that has no words" {
+  expect view(
+    market([], [Choice { ..choice_of("Ask"), condition: is_high }]),
+    with_trust(0),
+  ) fails Mistake { line: 1, message: "none of the choices in 'market' is on offer" }
+  expect view(market([], [choice_of(""), choice_of("Wait")]), with_trust(0)) fails Mistake {
+    line: 1,
+    ..,
+  }
+
+  expect view(market([], [choice_of("")]), with_trust(0)).wording.labels == [""]
+}

@@ -1,0 +1,53 @@
+// A story as its writer gave it, with each name replaced by a position in one of its lists.
+
+// A position in a variable's list of values. It's one byte because every situation holds one for
+// each variable.
+pub type Value = u8
+
+pub data Variable { name: Text, values: List<Text>, start: Value = 0 }
+
+pub type Condition =
+  | between(variable: Size, low: Value, high: Value)
+  | opposite(Condition)
+  | all_of(List<Condition>)
+  | any_of(List<Condition>)
+
+pub const always_true: Condition = :all_of([])
+
+// A part of a scene's text or of a choice's label.
+pub type Piece =
+  | words(Text)  // A line feed in it ends a paragraph.
+  | value_of(variable: Size)
+  | first_of(List<Branch>)  // The first branch whose condition holds is shown, if there is one.
+
+pub data Branch { condition: Condition, pieces: List<Piece> }
+
+pub type Change = set(Value) | raise | lower
+pub data Effect { line: Int, variable: Size, change: Change, condition: Condition = always_true }
+
+pub data Choice {
+  line: Int,
+  label: List<Piece>,
+  target: Size,
+  condition: Condition = always_true,
+  effects: List<Effect> = [],
+}
+
+// A scene without choices is an ending.
+pub data Scene { line: Int, name: Text, text: List<Piece>, choices: List<Choice> = [] }
+
+// It starts in its first scene.
+pub data Story { title: Text? = none, variables: List<Variable>, scenes: List<Scene> }
+
+// Something for the writer to mend, at a line of the story's file.
+pub data Mistake { line: Int, message: Text }
+
+// `values` has the current value of each of the story's variables.
+pub fn Condition.holds(self, values: [Value]) -> Bool {
+  match self {
+    :between(variable, low, high) => low <= values[variable] <= high
+    :opposite(inner) => not inner.holds(values)
+    :all_of(parts) => parts.all(part => part.holds(values))
+    :any_of(parts) => parts.any(part => part.holds(values))
+  }
+}
