@@ -7,6 +7,9 @@ import ./tokens { Tokens }
 // A line of the story's file, without the spaces at its ends.
 pub data Line { number: Int, text: Text }
 
+pub fn Line.tokens(self) -> Tokens { Tokens(@text, @number) }
+pub fn Line.mistake(self, message: Str) -> Mistake { Mistake { line: @number, message } }
+
 type Markup = piece(Piece) | open(Condition) | else_if(Condition) | otherwise | end
 type Mark { line: Int, markup: Markup }
 

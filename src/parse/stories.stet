@@ -1,0 +1,69 @@
+// Reads a story's file: its title and variables, and then its scenes. README.md shows the format.
+import unicode
+import /src/story { Mistake, Scene, Story }
+import ./prose { Line }
+import ./scenes { Names }
+import ./variables
+
+// A scene that hasn't been parsed yet. The heading's text is its name.
+type Section { heading: Line, lines: List<Line> = [] }
+
+pub fn parse(file: [u8]) -> Story {
+  var tale = Story { variables: [], scenes: [] }, sections = List<Section>()
+  var scene_names = Set<Text>()
+  for line in read_lines(file) {
+    if line.text.starts_with("==") {
+      name = parse_heading(line)
+      if not scene_names.add(name) { fail line.mistake("there's already a scene called '{name}'") }
+      sections.push(Section { heading: Line { number: line.number, text: name } })
+    } else if edit sections.last() is some(section) {
+      section.lines.push(line)
+    } else if not line.text.is_empty() {
+      add_declaration(edit tale, line)
+    }
+  }
+
+  if sections.is_empty() { fail Mistake { line: 1, message: "the story has no scenes" } }
+  names = Names { variables: tale.variables, scenes: scene_names }
+  tale.scenes = sections.map(section => scenes.parse(section.heading, section.lines, names))
+  tale
+}
+
+// Leaves out comments. Keyboards differ in how they encode a letter such as ẹ, so each line is put
+// in normal form, and then names and sentences that look the same are equal.
+fn read_lines(file: [u8]) -> List<Line> {
+  var lines = List<Line>()
+  for index, bytes in file.split('\n').list() {
+    text = bytes.utf8() else fail Mistake { line: index + 1, message: "this line isn't UTF-8" }
+    trimmed = unicode.trim(text.trim_prefix("\u{feff}"))
+    line = Line { number: index + 1, text: unicode.nfc(trimmed.replace("\t", " ")) }
+    if line.text.starts_with("//") { continue }
+    if line.text.chars.any(c => unicode.category(c) is :control) {
+      fail line.mistake("this line has a control character, which can't be printed")
+    }
+
+    lines.push(line)
+  }
+
+  lines
+}
+
+fn parse_heading(line: Line) -> Text {
+  var tokens = line.tokens()
+  tokens.expect_sign("==")
+  name = tokens.name("the scene's name")
+  tokens.expect_end()
+  name
+}
+
+fn add_declaration(edit tale: Story, line: Line) {
+  var tokens = line.tokens()
+  if tokens.eat_word("variable") {
+    tale.variables.push(variables.parse(edit tokens, tale.variables))
+  } else if line.text.strip_prefix("title:") is some(title) {
+    if tale.title is not none { fail line.mistake("the story already has a title") }
+    tale.title = title.trim()
+  } else {
+    fail line.mistake("expected 'title:', 'variable' or a scene's heading, such as '== market'")
+  }
+}

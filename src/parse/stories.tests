@@ -1,0 +1,77 @@
+import /src/play { Situation, View, Wording }
+
+const sample = """
+  title: The Toll
+  variable coins: 0, 1, 2 (starts at 1)
+  variable wet: no, yes
+
+  == bridge
+  A guard holds out
+  // This line isn't printed.
+  his hand.
+
+  * Pay \{coins} -> town
+      only if coins is at least 1
+      lower coins
+
+  * Swim -> bridge
+      raise coins if not wet
+      set wet to yes
+
+  == town
+  -> home
+
+  == home
+  """
+
+fn complaint(file: [u8]) -> Text {
+  _ = parse(file) catch Mistake(e) { return "{e.line}: {e.message}" }
+  "accepted"
+}
+
+test "reads a story that has every kind of line" {
+  tale = parse(sample)
+  expect tale.title == "The Toll"
+  expect tale.scenes.map(scene => scene.name) == ["bridge", "town", "home"]
+  expect play.view(tale, play.opening(tale)) == View {
+    wording: Wording { text: "A guard holds out his hand.", labels: ["Pay 1", "Swim"] },
+    next: [Situation { scene: 1, values: [0, 0] }, Situation { scene: 0, values: [2, 1] }],
+  }
+
+  expect play.view(tale, Situation { scene: 0, values: [0, 1] }).next
+    == [Situation { scene: 0, values: [0, 1] }]
+  expect play.view(tale, Situation { scene: 1, values: [0, 0] }).wording.labels == [""]
+}
+
+test "it doesn't matter how an editor encodes lines, indents and accents" {
+  expect parse("\u{feff}" + sample.replace("\n", "\r\n").replace("    ", "\t")) == parse(sample)
+  expect parse("== ile\u{323}\n-> il\u{1eb9}").scenes[0].choices[0].target == 0
+}
+
+test "a mistake in the file as a whole" {
+  expect complaint("") == "1: the story has no scenes"
+  expect complaint(['\n', 0xff]) == "2: this line isn't UTF-8"
+  expect complaint("== a\n\u{1b}[2J")
+    == "2: this line has a control character, which can't be printed"
+  expect complaint("Once").starts_with("1: expected 'title:', 'variable' or a scene's heading")
+  expect complaint("title: A\ntitle: B") == "2: the story already has a title"
+  expect complaint("== a\n== a") == "2: there's already a scene called 'a'"
+  expect complaint("== the market") == "1: expected nothing more at 'market'"
+}
+
+test "a mistake in a scene" {
+  (lines, expected) = each(
+    ("* Go -> b", "3: there's no scene called 'b'"),
+    ("* * *", `3: a choice has to end with '-> scene'. To print a star, write '\*'`),
+    ("Go -> a", "3: a choice has to begin with '* '"),
+    ("set x to yes", "3: this belongs below a choice"),
+    ("variable y: no, yes", "3: this belongs above the first scene"),
+    ("-> a\nMore prose.", "4: expected another choice, 'only if', 'set', 'raise' or 'lower'"),
+    ("-> a\nset x = yes", "4: expected 'to' at '= yes'"),
+    ("-> a\nonly if x\nonly if x", "5: 'only if' has to come straight after its choice"),
+    ("-> a\nraise x\nonly if x", "5: 'only if' has to come straight after its choice"),
+    ("set the pot down, but\nonly if it's hot", "accepted"),
+  )
+
+  expect complaint("variable x: no, yes\n== a\n{lines}") == expected
+}
