@@ -1,0 +1,108 @@
+// Follows every choice of a story, and makes a draft that has a passage for each situation.
+part proofs/explore
+
+import ./book { Book, Passage, Route }
+import ./play { Situation, Wording }
+import ./story { Mistake, Story }
+
+pub type Limit = Int where it >= 1
+
+// Each situation has the same position as its passage.
+pub data Exploration { situations: List<Situation>, draft: Book }
+
+pub data TooManySituations { limit: Limit }
+
+// A mistake that only shows in some situations, with a shortest way to one of them.
+pub data Stuck { mistake: Mistake, steps: List<Step> }
+pub data Step { scene: Text, label: Text }
+
+pub fn explore(story: Story, limit: Limit) -> Exploration {
+  claim if succeeds {
+    result.draft.passages.size == result.situations.size <= limit
+  }
+
+  // Any sequence of choices reads the same in the draft as in the story.
+  claim if succeeds {
+    every route: Route {
+      book.wording_after(result.draft.passages, route.picks)
+        == play.wording_after(story, play.opening(story), route.picks)
+    }
+  }
+
+  var found = Set<Situation>(), wordings = Set<Frozen<Wording>>(), passages = List<Passage>()
+  start = play.opening(story)
+  found.add(start)
+  while passages.size < found.size {
+    invariant passages.size <= found.size <= limit and found.keys().get(0) == start
+    invariant all_show(story, found.keys(), passages)
+    invariant every position in 1..found.size { follows_earlier(passages, position) }
+
+    spec known = found.keys()
+    shown = play.view(story, found.key_at(passages.size)) catch Mistake(mistake) {
+      fail Stuck { mistake, steps: steps_to(passages.size, story, found, passages) }
+    }
+
+    targets = positions_in(edit found, shown.next)
+    if found.size > limit { fail TooManySituations { limit } }
+    passage = Passage { wording: share(edit wordings, shown.wording), targets }
+    proof one_more_shows(story, known, found.keys(), passages, passage)
+    proof new_ones_follow(passages, passage, known.size, found.size)
+    passages.push(passage)
+  }
+
+  proof draft_is_whole(story, found.keys(), passages)
+  prove every route: Route {
+    book.wording_after(passages, route.picks) == play.wording_after(story, start, route.picks)
+  } by {
+    draft_keeps_step(story, found.keys(), passages, route.picks)
+  }
+
+  Exploration { situations: found.into_list(), draft: Book(passages) }
+}
+
+// Adds the situations that are new.
+fn positions_in(edit found: Set<Situation>, situations: [Situation]) -> List<Size> {
+  claim (old found).keys().is_prefix_of(found.keys())
+  claim are_positions(result, situations, found.keys())
+  claim every position in (old found).size..found.size { result.has(position) }
+
+  var positions = List<Size>()
+  for done, situation in situations {
+    invariant (old found).keys().is_prefix_of(found.keys())
+    invariant are_positions(positions, situations[..done], found.keys())
+    invariant every position in (old found).size..found.size { positions.has(position) }
+
+    positions.push(found.position(situation) else found.size)
+    found.add(situation)
+  }
+
+  positions
+}
+
+fn share(edit wordings: Set<Frozen<Wording>>, take wording: Wording) -> Frozen<Wording> {
+  claim result.value == old wording
+
+  frozen = Frozen.of(wording)
+  if wordings.position(frozen) is some(known) { return wordings.key_at(known) }
+  wordings.add(frozen)
+  frozen
+}
+
+// The search is breadth first, so the first passage that leads somewhere is on a shortest way
+// there.
+fn steps_to(goal: Size, story: Story, found: Set<Situation>, passages: [Passage]) -> List<Step> {
+  var arrivals = Map<Size, (Size, Size)>()
+  for from, passage in passages {
+    for pick, target in passage.targets { _ = arrivals.get_or_insert(target, (from, pick)) }
+  }
+
+  var steps = List<Step>(), position = goal
+  while position > 0 {
+    (from, pick) = arrivals[position]
+    scene = story.scenes[found.key_at(from).scene]
+    steps.push(Step { scene: scene.name, label: passages[from].wording.labels[pick] })
+    position = from
+  }
+
+  steps.reversed()
+}
