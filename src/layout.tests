@@ -1,0 +1,39 @@
+import ./play { Wording }
+
+fn passage_of(text: Str, labels: List<Text>, targets: List<Size>) -> Passage {
+  Passage { wording: Frozen.of(Wording { text, labels }), targets }
+}
+
+test "text is wrapped, and accents take no room" {
+  passage = passage_of(
+    "Bọ́lá waits for you under the almond tree with her arms folded, as she said.\nIt rains.",
+    ["Greet Bọ́lá", "Walk past her as if you had never seen her in your life"],
+    [11, 0],
+  )
+
+  expect passage_text(passage, 4, :wrapped).lines() == [
+    "                             — 5 —",
+    "",
+    "Bọ́lá waits for you under the almond tree with her arms folded,",
+    "as she said.",
+    "",
+    "It rains.",
+    "",
+    "  * Greet Bọ́lá ...................................... turn to 12",
+    "  * Walk past her as if you had never seen her",
+    "    in your life ..................................... turn to 1",
+    "",
+    "",
+  ]
+}
+
+test "unwrapped text has a line for each paragraph and choice" {
+  long = "word ".repeat(40) + "end"
+  expect passage_text(passage_of(long, [long], [1]), 0, :unwrapped)
+    == "— 1 —\n\n{long}\n\n{long}\tturn to 2\n\n\n"
+  expect passage_text(passage_of("", [""], [1]), 0, :unwrapped) == "— 1 —\n\nTurn to 2.\n\n\n"
+  expect passage_text(passage_of("Home.", [], []), 1, :unwrapped)
+    == "— 2 —\n\nHome.\n\nTHE END\n\n\n"
+}
+
+expect choice_text("o".repeat(70), 2, :wrapped) == "  * {"o".repeat(70)} . turn to 2"
