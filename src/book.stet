@@ -30,25 +30,25 @@ pub spec fn are_linked(passages: [Passage]) -> Bool {
 pub spec data Route { picks: List<Int> }
 
 // Where a reader is after making these choices, or none if one of them wasn't on offer.
-pub spec fn position_after(passages: [Passage], picks: [Int]) -> Size? {
-  pick = picks.last() else return 0
-  from = try position_after(passages, picks[..picks.size - 1])
+pub spec fn position_after(passages: [Passage], start: Size, picks: [Int]) -> Size? {
+  pick = picks.last() else return start
+  from = try position_after(passages, start, picks[..picks.size - 1])
   (try passages.get(from)).targets.get(pick)
 }
 
 // What that reader then sees.
-pub spec fn wording_after(passages: [Passage], picks: [Int]) -> Wording? {
-  (try passages.get(try position_after(passages, picks))).wording.value
+pub spec fn wording_after(passages: [Passage], start: Size, picks: [Int]) -> Wording? {
+  (try passages.get(try position_after(passages, start, picks))).wording.value
 }
 
 pub spec fn is_reachable(passages: [Passage], position: Int) -> Bool {
   any route: Route {
-    position_after(passages, route.picks) is some(end) and end == position
+    position_after(passages, 0, route.picks) is some(end) and end == position
   }
 }
 
 pub proof fn route_reaches(passages: [Passage], route: Route) {
-  claim if position_after(passages, route.picks) is some(end) { is_reachable(passages, end) }
+  claim if position_after(passages, 0, route.picks) is some(end) { is_reachable(passages, end) }
 }
 
 pub proof fn first_is_reachable(passages: [Passage]) {
@@ -63,7 +63,7 @@ pub proof fn targets_are_reachable(passages: [Passage], from: Int) {
 
   prove every pick, target in passages[from].targets { is_reachable(passages, target) } by {
     prove every route: Route {
-      if position_after(passages, route.picks) is some(end) and end == from {
+      if position_after(passages, 0, route.picks) is some(end) and end == from {
         is_reachable(passages, target)
       }
     } by {

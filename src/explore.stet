@@ -24,7 +24,7 @@ pub fn explore(story: Story, limit: Limit) -> Exploration {
   // Any sequence of choices reads the same in the draft as in the story.
   claim if succeeds {
     every route: Route {
-      book.wording_after(result.draft.passages, route.picks)
+      book.wording_after(result.draft.passages, 0, route.picks)
         == play.wording_after(story, play.opening(story), route.picks)
     }
   }
@@ -52,7 +52,7 @@ pub fn explore(story: Story, limit: Limit) -> Exploration {
 
   proof draft_is_whole(story, found.keys(), passages)
   prove every route: Route {
-    book.wording_after(passages, route.picks) == play.wording_after(story, start, route.picks)
+    book.wording_after(passages, 0, route.picks) == play.wording_after(story, start, route.picks)
   } by {
     draft_keeps_step(story, found.keys(), passages, route.picks)
   }

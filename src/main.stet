@@ -7,12 +7,14 @@ import ./book { Book }
 import ./explore { Stuck, TooManySituations }
 import ./layout
 import ./parse/stories
+import ./shuffle
 import ./story { Mistake }
 
 // Turns an interactive story into a book of numbered passages.
 data Options {
   story: cli.File,
   out: cli.File?,                    // write the book to this file
+  seed: Int = 1,                     // another seed shuffles the passages another way
   limit: explore.Limit = 1_000_000,  // give up if the story has more than N situations
   no_wrap: Bool,                     // keep each paragraph on one line, for a word processor
 }
@@ -46,7 +48,7 @@ fn main() -> u8 {
 fn run(options: Options) {
   tale = stories.parse(read_story(options))
   explored = explore.explore(tale, options.limit)
-  write_book(tale.title, explored.draft, options)
+  write_book(tale.title, shuffle.shuffle(explored.draft, options.seed), options)
 }
 
 fn read_story(options: Options) -> List<u8> {

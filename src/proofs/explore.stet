@@ -58,13 +58,13 @@ proof fn draft_keeps_step(
   picks: [Int],
 ) {
   require 0 < passages.size == situations.size and all_show(story, situations, passages)
-  claim match book.position_after(passages, picks) {
+  claim match book.position_after(passages, 0, picks) {
     some(position) => position < situations.size
       and play.situation_after(story, situations[0], picks) == situations[position]
     none => play.situation_after(story, situations[0], picks) is none
   }
 
-  claim book.wording_after(passages, picks) == play.wording_after(story, situations[0], picks)
+  claim book.wording_after(passages, 0, picks) == play.wording_after(story, situations[0], picks)
 
   if picks.size > 0 {
     draft_keeps_step(story, situations, passages, picks[..picks.size - 1])

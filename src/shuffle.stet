@@ -1,0 +1,54 @@
+// Shuffles a book, so that a reader's eye doesn't fall on what happens next.
+import random
+import ./book { Book, Route, wording_after }
+import ./renumber
+
+// The first passage stays first.
+pub fn shuffle(original: Book, seed: Int) -> Book {
+  claim result.passages.size == original.passages.size
+  claim every route: Route {
+    wording_after(result.passages, 0, route.picks)
+      == wording_after(original.passages, 0, route.picks)
+  }
+
+  order = shuffled_order(original.passages.size, seed)
+  renumber.renumber(original, inverse(order), order)
+}
+
+spec fn is_order(order: [Size]) -> Bool {
+  (every position in order { position < order.size })
+    and (every position in 0..order.size {
+      any listed in order { listed == position }
+    })
+    and every j in 0..order.size {
+      every i in 0..j { order[i] != order[j] }
+    }
+}
+
+fn shuffled_order(size: Size, seed: Int) -> List<Size> {
+  require size > 0
+  claim result.size == size and result[0] == 0 and is_order(result)
+
+  var rest = List.filled_by(size - 1, index => Size(index + 1)), rng = random.new(seed)
+  prove every position in 1..size { rest[position - 1] == position }
+  rng.shuffle(edit rest)
+  [0] + rest
+}
+
+fn inverse(order: [Size]) -> List<Size> {
+  proved require is_order(order)
+  claim result.size == order.size
+  claim every index in 0..order.size { result[order[index]] == index }
+  claim every position in 0..order.size {
+    result[position] < order.size and order[result[position]] == position
+  }
+
+  var indexes = List.filled(order.size, Size(0))
+  for index, position in order {
+    invariant indexes.size == order.size and every done in 0..index { indexes[order[done]] == done }
+
+    indexes[position] = index
+  }
+
+  indexes
+}
