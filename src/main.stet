@@ -6,6 +6,7 @@ import io
 import ./book { Book }
 import ./explore { Stuck, TooManySituations }
 import ./layout
+import ./merge
 import ./parse/stories
 import ./shuffle
 import ./story { Mistake }
@@ -48,7 +49,8 @@ fn main() -> u8 {
 fn run(options: Options) {
   tale = stories.parse(read_story(options))
   explored = explore.explore(tale, options.limit)
-  write_book(tale.title, shuffle.shuffle(explored.draft, options.seed), options)
+  merged = merge.merge(explored.draft)
+  write_book(tale.title, shuffle.shuffle(merged.book, options.seed), options)
 }
 
 fn read_story(options: Options) -> List<u8> {
