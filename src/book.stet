@@ -47,6 +47,21 @@ pub spec fn is_reachable(passages: [Passage], position: Int) -> Bool {
   }
 }
 
+// No sequence of choices, however long, tells these two passages apart.
+pub spec fn read_alike(passages: [Passage], a: Size, b: Size) -> Bool {
+  every route: Route {
+    wording_after(passages, a, route.picks) == wording_after(passages, b, route.picks)
+  }
+}
+
+pub spec fn are_distinct(passages: [Passage]) -> Bool {
+  every a: Size {
+    every b: Size {
+      if a < b < passages.size { not read_alike(passages, a, b) }
+    }
+  }
+}
+
 pub proof fn route_reaches(passages: [Passage], route: Route) {
   claim if position_after(passages, 0, route.picks) is some(end) { is_reachable(passages, end) }
 }

@@ -4,11 +4,10 @@
 import cli
 import io
 import ./book { Book }
+import ./compile
 import ./explore { Stuck, TooManySituations }
 import ./layout
-import ./merge
 import ./parse/stories
-import ./shuffle
 import ./story { Mistake }
 
 // Turns an interactive story into a book of numbered passages.
@@ -48,9 +47,8 @@ fn main() -> u8 {
 
 fn run(options: Options) {
   tale = stories.parse(read_story(options))
-  explored = explore.explore(tale, options.limit)
-  merged = merge.merge(explored.draft)
-  write_book(tale.title, shuffle.shuffle(merged.book, options.seed), options)
+  compiled = compile.compile(tale, options.limit, options.seed)
+  write_book(tale.title, compiled.book, options)
 }
 
 fn read_story(options: Options) -> List<u8> {

@@ -3,19 +3,12 @@
 // is what lets copies of a loop merge.
 part proofs/merge
 
-import ./book { Book, Passage, Route, are_linked, position_after, wording_after }
+import ./book { Book, Passage, Route, are_linked, position_after, read_alike, wording_after }
 import ./partition { Partition, moved_only_to_new }
 import ./renumber { agree, is_numbering }
 
 // `moved_to` has the position in `book` of each of the draft's passages.
 pub data Merged { book: Book, moved_to: List<Size> }
-
-// No sequence of choices, however long, tells these two passages apart.
-pub spec fn read_alike(passages: [Passage], a: Size, b: Size) -> Bool {
-  every route: Route {
-    wording_after(passages, a, route.picks) == wording_after(passages, b, route.picks)
-  }
-}
 
 pub fn merge(draft: Book) -> Merged {
   claim result.moved_to.get(0) == 0
@@ -24,13 +17,14 @@ pub fn merge(draft: Book) -> Merged {
   // Two passages merge if they read alike from there on, and only then.
   claim groups_are_exact(draft.passages, result.moved_to)
 
-  // The book has no other passages.
-  claim every position in 0..result.book.passages.size { result.moved_to.has(position) }
+  claim book.are_distinct(result.book.passages)
 
   group_of = group_alike(draft.passages)
   (moved_to, kept) = number_groups(group_of)
   proof exact_groups_agree(draft.passages, moved_to, kept)
-  Merged { book: renumber.renumber(draft, moved_to, kept), moved_to }
+  merged = renumber.renumber(draft, moved_to, kept)
+  proof renumber.distinct_if_alike_share(draft.passages, merged.passages, moved_to, kept)
+  Merged { book: merged, moved_to }
 }
 
 pub spec fn groups_are_exact(passages: [Passage], group_of: [Size]) -> Bool {

@@ -6,13 +6,20 @@ import ./renumber
 // The first passage stays first.
 pub fn shuffle(original: Book, seed: Int) -> Book {
   claim result.passages.size == original.passages.size
+  claim if book.are_distinct(original.passages) { book.are_distinct(result.passages) }
   claim every route: Route {
     wording_after(result.passages, 0, route.picks)
       == wording_after(original.passages, 0, route.picks)
   }
 
   order = shuffled_order(original.passages.size, seed)
-  renumber.renumber(original, inverse(order), order)
+  moved_to = inverse(order)
+  shuffled = renumber.renumber(original, moved_to, order)
+  prove if book.are_distinct(original.passages) { book.are_distinct(shuffled.passages) } by {
+    renumber.distinct_if_alike_share(original.passages, shuffled.passages, moved_to, order)
+  }
+
+  shuffled
 }
 
 spec fn is_order(order: [Size]) -> Bool {

@@ -82,3 +82,30 @@ proof fn image_reaches(before: [Passage], after: [Passage], moved_to: [Size], go
     book.route_reaches(after, route)
   }
 }
+
+pub proof fn distinct_if_alike_share(
+  before: [Passage],
+  after: [Passage],
+  moved_to: [Size],
+  kept: [Size],
+) {
+  require is_numbering(before.size, moved_to, kept) and after.size == kept.size
+  require reads_the_same(before, after, moved_to)
+  require every a: Size {
+    every b: Size {
+      if a < before.size and b < before.size and book.read_alike(before, a, b) {
+        moved_to[a] == moved_to[b]
+      }
+    }
+  }
+
+  claim book.are_distinct(after)
+
+  prove every a: Size {
+    every b: Size {
+      if a < b < after.size and book.read_alike(after, a, b) {
+        book.read_alike(before, kept[a], kept[b])
+      }
+    }
+  }
+}

@@ -1,0 +1,27 @@
+// From a story to its book. The claims here, and those on Book, are the promises of SPEC.md.
+import ./book { Book, Route }
+import ./explore { Limit }
+import ./merge
+import ./play
+import ./shuffle
+import ./story { Story }
+
+pub data Compiled { book: Book }
+
+pub fn compile(story: Story, limit: Limit, seed: Int) -> Compiled {
+  // Any sequence of choices reads the same in the book as in the story, and one that the story
+  // doesn't offer can't be made in the book. Parsing, `play.view` and the layout are only tested.
+  claim if succeeds {
+    every route: Route {
+      book.wording_after(result.book.passages, 0, route.picks)
+        == play.wording_after(story, play.opening(story), route.picks)
+    }
+  }
+
+  // No paper is spent on two passages that read alike from there on.
+  claim if succeeds { book.are_distinct(result.book.passages) }
+
+  explored = explore.explore(story, limit)
+  merged = merge.merge(explored.draft)
+  Compiled { book: shuffle.shuffle(merged.book, seed) }
+}
