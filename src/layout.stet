@@ -6,6 +6,7 @@ import ./book { Passage }
 // Unwrapped text is for a word processor, which breaks the lines itself.
 pub type Style = wrapped | unwrapped
 
+pub const lines_per_page = 40
 const columns = 64
 const label_columns = 42  // This leaves room for the indent, some dots and a long number.
 
@@ -28,6 +29,8 @@ pub fn passage_text(passage: Passage, position: Size, style: Style) -> Text {
   if passage.targets.is_empty() { text.add("{centered("THE END", style)}\n") }
   text + "\n\n"
 }
+
+pub fn line_count(passage: Passage) -> Int { passage_text(passage, 0, :wrapped).count("\n") }
 
 fn number(position: Size) -> Int { position + 1 }
 

@@ -8,6 +8,7 @@ import ./compile
 import ./explore { Stuck, TooManySituations }
 import ./layout
 import ./parse/stories
+import ./report
 import ./story { Mistake }
 
 // Turns an interactive story into a book of numbered passages.
@@ -49,6 +50,7 @@ fn run(options: Options) {
   tale = stories.parse(read_story(options))
   compiled = compile.compile(tale, options.limit, options.seed)
   write_book(tale.title, compiled.book, options)
+  io.print_error(report.summary(tale, compiled))
 }
 
 fn read_story(options: Options) -> List<u8> {

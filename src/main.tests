@@ -34,6 +34,32 @@ test "prints the book, or saves it" with scenarios {
   })
 }
 
+test "says what each variable costs" with scenarios {
+  source = """
+    variable hat: no, yes
+    variable trust: low, high
+    == door
+    * Knock -> hall
+      set trust to high
+    * Barge in -> hall
+    == hall
+    A hall.
+    -> room
+    == room
+    Her trust is \{trust}.
+    """
+
+  with_story(source, () => {
+    expect run_command("story").stderr.lines() == [
+      "3 scenes, 5 situations, 5 passages, about 0.8 pages.",
+      "",
+      "Variable  Extra pages  Extra passages  Most copied scene",
+      "trust             0.3               2  hall",
+      "hat               0.0               0  -",
+    ]
+  })
+}
+
 test "whatever fails, the saved book is the old one or the new one" with scenarios {
   with_story(knock, () => {
     write_file("book", "the last edition")

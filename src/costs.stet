@@ -1,0 +1,152 @@
+// Works out what each variable costs: the copies of scenes that differ only by that variable.
+import graph { Graph, UnionFind }
+import ./play { Situation }
+import ./story { Choice, Condition, Piece, Scene, Story, Value, always_true }
+
+pub data Cost { variable: Text, passages: Int, lines: Int, worst_scene: Text? }
+
+// The passage that one scene has for each set of values. Only the variables in `deciding` are
+// needed to tell which, and the rest have been set to 0.
+data Copies { deciding: List<Size>, passages: Map<List<Value>, Size> }
+
+// `passage_of` has each situation's passage, and `lines` has each passage's length. The dearest
+// variable comes first.
+pub fn variable_costs(
+  tale: Story,
+  situations: [Situation],
+  passage_of: [Size],
+  lines: [Int],
+) -> List<Cost> {
+  var scenes = copies_by_scene(tale, situations, passage_of)
+  for edit copies in scenes { copies.drop_needless_variables() }
+  var costs =
+    List.filled_by(tale.variables.size, variable => cost_of(tale, variable, scenes, lines))
+  costs.sort_by(cost => -cost.lines)
+  costs
+}
+
+// Copies that differ only by the variable form a set, and it's charged for all but the longest.
+fn cost_of(tale: Story, variable: Size, scenes: [Copies], lines: [Int]) -> Cost {
+  var sets = UnionFind(), passages = 0, most = 0, worst_scene: Text? = none
+  for scene, copies in scenes {
+    if not copies.deciding.has(variable) { continue }
+    joined = copies.join_across(variable, edit sets)
+    passages += joined
+    if joined > most { (most, worst_scene) = (joined, tale.scenes[scene].name) }
+  }
+
+  var longest = List.filled(lines.size, 0)
+  for passage, root in sets.labels(lines.size) {
+    longest[root] = max(longest[root], lines[passage])
+  }
+
+  Cost {
+    variable: tale.variables[variable].name,
+    passages,
+    lines: lines.sum() - longest.sum(),
+    worst_scene,
+  }
+}
+
+// Returns how many fewer sets there are now.
+fn Copies.join_across(self, variable: Size, edit sets: UnionFind) -> Int {
+  var firsts = Map<List<Value>, Size>(), joined = 0
+  for values, passage in @passages {
+    if sets.union(firsts.get_or_insert(forgetting(values, variable), passage), passage) {
+      joined += 1
+    }
+  }
+
+  joined
+}
+
+// If two variables always change together, no copies differ by just one of them, and neither would
+// be charged. Dropping the later one leaves the earlier one to be.
+fn Copies.drop_needless_variables(edit self) {
+  for variable in @deciding.reversed() {
+    if @without(variable) is some(fewer) {
+      @passages = fewer
+      @deciding.retain(other => other != variable)
+    }
+  }
+}
+
+// This is none if the other variables aren't enough to tell the passage.
+fn Copies.without(self, variable: Size) -> Map<List<Value>, Size>? {
+  var fewer = Map<List<Value>, Size>()
+  for values, passage in @passages {
+    if fewer.get_or_insert(forgetting(values, variable), passage) != passage { return none }
+  }
+
+  fewer
+}
+
+fn forgetting(take values: List<Value>, variable: Size) -> List<Value> {
+  values[variable] = 0
+  values
+}
+
+// A variable that can't be read again is left out, or it could be charged for one that moves with
+// it.
+fn copies_by_scene(tale: Story, situations: [Situation], passage_of: [Size]) -> List<Copies> {
+  var scenes = List.filled(tale.scenes.size, Copies { deciding: [], passages: Map() })
+  for variable in 0..tale.variables.size {
+    for scene, is_live in may_be_read_from(tale, variable) {
+      if is_live { scenes[scene].deciding.push(variable) }
+    }
+  }
+
+  for position, situation in situations {
+    edit copies = scenes[situation.scene]
+    var values = List.filled(tale.variables.size, Value(0))
+    for variable in copies.deciding { values[variable] = situation.values[variable] }
+    copies.passages.put(values, passage_of[position])
+  }
+
+  scenes
+}
+
+// For each scene, whether the story can go on to read the variable before setting it again.
+fn may_be_read_from(tale: Story, variable: Size) -> List<Bool> {
+  keeping = Graph.of(tale.scenes, (edit edges, scene) => {
+    for choice in scene.choices {
+      if not overwrites(choice, variable) { edges.add(choice.target) }
+    }
+  })
+
+  keeping.ancestors(tale.scenes.map(scene => scene_reads(scene, variable)))
+}
+
+fn overwrites(choice: Choice, variable: Size) -> Bool {
+  choice.effects.any(effect => {
+    effect.variable == variable and effect.change is :set(_) and effect.condition == always_true
+  })
+}
+
+fn scene_reads(scene: Scene, variable: Size) -> Bool {
+  text_reads(scene.text, variable) or scene.choices.any(choice => choice_reads(choice, variable))
+}
+
+fn choice_reads(choice: Choice, variable: Size) -> Bool {
+  text_reads(choice.label, variable)
+    or condition_reads(choice.condition, variable)
+    or choice.effects.any(effect => condition_reads(effect.condition, variable))
+}
+
+fn text_reads(pieces: [Piece], variable: Size) -> Bool {
+  pieces.any(piece => match piece {
+    :words(_) => false
+    :value_of(shown) => shown == variable
+    :first_of(branches) => branches.any(branch => {
+      condition_reads(branch.condition, variable) or text_reads(branch.pieces, variable)
+    })
+  })
+}
+
+fn condition_reads(condition: Condition, variable: Size) -> Bool {
+  match condition {
+    :between(tested, _, _) => tested == variable
+    :opposite(inner) => condition_reads(inner, variable)
+    :all_of(parts) | :any_of(parts) => parts.any(part => condition_reads(part, variable))
+  }
+}

@@ -1,0 +1,43 @@
+import ./compile
+import ./parse/stories
+
+// Each variable's passages and lines, in a story that has the variables a and b.
+fn costs_in(scenes: Str) -> List<Text> {
+  tale = stories.parse("variable a: no, yes\nvariable b: no, yes\n{scenes}")
+  compile.compile(tale, 100, 1).costs.map(cost => "{cost.variable} {cost.passages} {cost.lines}")
+}
+
+// A scene that lets the reader set some variables, or leave them.
+fn fork(name: Str, variables: [Str], next: Str) -> Text {
+  effects = variables.map(variable => "set {variable} to yes\n").join("")
+  "== {name}\n{name}\n* No -> {next}\n* Yes -> {next}\n{effects}"
+}
+
+test "a variable is charged for each scene that has to carry it" {
+  // An ending takes 7 lines, and a fork 8. The second fork carries b.
+  expect costs_in(fork("one", ["b"], "two") + fork("two", ["a"], "last") + "== last\n\{a} \{b}")
+    == ["b 3 22", "a 2 14"]
+}
+
+test "one long copy costs more than two short ones" {
+  short = fork("one", ["a"], "two") + "== two\nTwo\n-> three\n== three\n\{a}\n-> four\n"
+  long = fork("four", ["b"], "last") + "== last\n\{b}" + "\n\nMore.".repeat(10)
+  expect costs_in(short + long) == ["b 1 27", "a 2 14"]
+}
+
+test "a variable that makes no difference is free" {
+  later = each("\{b}", "\{b}\n-> reset\nset a to no\n== reset\n\{a}")
+  expect costs_in(fork("one", ["a", "b"], "last") + "== last\n{later}") == ["b 1 7", "a 0 0"]
+  expect costs_in(fork("one", ["a"], "last") + "== last\n\{if a}Same\{else}Same\{end}")
+    == ["a 0 0", "b 0 0"]
+}
+
+test "of two variables that always change together, the first is charged" {
+  expect costs_in(fork("one", ["a", "b"], "last") + "== last\n\{a} \{b}") == ["a 1 7", "b 0 0"]
+}
+
+test "a variable is charged until it has been passed on to another" {
+  expect costs_in(
+    fork("one", ["a"], "two") + "== two\nTwo\n-> last\nset b to yes if a\n== last\n\{b}"
+  ) == ["a 1 7", "b 1 7"]
+}
