@@ -1,14 +1,14 @@
 // From a story to its book. The claims here, and those on Book, are the promises of SPEC.md.
 import ./book { Book, Route }
 import ./costs { Cost }
-import ./explore { Limit }
+import ./explore { Exploration, Limit }
 import ./layout
 import ./merge
-import ./play { Situation }
+import ./play
 import ./shuffle
 import ./story { Story }
 
-pub data Compiled { book: Book, lines: Int, costs: List<Cost>, situations: List<Situation> }
+pub data Compiled { book: Book, lines: Int, costs: List<Cost>, explored: Exploration }
 
 pub fn compile(story: Story, limit: Limit, seed: Int) -> Compiled {
   // Any sequence of choices reads the same in the book as in the story, and one that the story
@@ -30,6 +30,6 @@ pub fn compile(story: Story, limit: Limit, seed: Int) -> Compiled {
     book: shuffle.shuffle(merged.book, seed),
     lines: lines.sum(),
     costs: costs.variable_costs(story, explored.situations, merged.moved_to, lines),
-    situations: explored.situations,
+    explored,
   }
 }

@@ -10,6 +10,7 @@ import ./layout
 import ./parse/stories
 import ./report
 import ./story { Mistake }
+import ./warnings
 
 // Turns an interactive story into a book of numbered passages.
 data Options {
@@ -34,9 +35,15 @@ fn main() -> u8 {
     name = options.story.path().display()
     failure = match e {
       Failure(given) => given
-      Mistake(mistake) => Failure { exit_code: bad_story, message: mistake_text(name, mistake) }
-      Stuck(stuck) => Failure { exit_code: bad_story, message: stuck_text(name, stuck) }
-      TooManySituations(excess) => Failure { exit_code: bad_story, message: excess_text(excess) }
+      Mistake(mistake) => Failure {
+        exit_code: bad_story,
+        message: report.mistake_text(name, mistake),
+      }
+      Stuck(stuck) => Failure { exit_code: bad_story, message: report.stuck_text(name, stuck) }
+      TooManySituations(excess) => Failure {
+        exit_code: bad_story,
+        message: report.excess_text(excess),
+      }
     }
 
     io.print_error("turnto: {failure.message}")
@@ -50,6 +57,10 @@ fn run(options: Options) {
   tale = stories.parse(read_story(options))
   compiled = compile.compile(tale, options.limit, options.seed)
   write_book(tale.title, compiled.book, options)
+  for warning in warnings.find(tale, compiled.explored) {
+    io.print_error("warning: {report.mistake_text(options.story.path().display(), warning)}")
+  }
+
   io.print_error(report.summary(tale, compiled))
 }
 
@@ -73,23 +84,4 @@ fn write_book(title: Text?, finished: Book, options: Options) {
   } catch io.Error(e) {
     fail Failure { exit_code: lost_output, message: "can't write the book: {e}" }
   }
-}
-
-fn mistake_text(file: Str, mistake: Mistake) -> Text { "{file}:{mistake.line}: {mistake.message}" }
-
-fn stuck_text(file: Str, stuck: Stuck) -> Text {
-  var text = mistake_text(file, stuck.mistake)
-  if not stuck.steps.is_empty() { text.add("\nA reader gets there by these choices:") }
-  for step in stuck.steps {
-    text.add("\n  {step.scene}: {if step.label.is_empty() { "(reads on)" } else { step.label }}")
-  }
-
-  text
-}
-
-fn excess_text(excess: TooManySituations) -> Text {
-  """
-    the story has more than {excess.limit.with_noun("situation", "situations")}.
-    Raise --limit, or set each variable back to one value once the story is done with it.
-    """
 }

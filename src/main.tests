@@ -60,6 +60,14 @@ test "says what each variable costs" with scenarios {
   })
 }
 
+test "a warning doesn't stop the book" with scenarios {
+  with_story("{knock}\n== attic", () => {
+    printed = run_command("story --no-wrap")
+    expect printed.exit_code == 0 and printed.stdout == knock_book
+    expect printed.stderr.starts_with("warning: story:7: no reader can reach 'attic'\n")
+  })
+}
+
 test "whatever fails, the saved book is the old one or the new one" with scenarios {
   with_story(knock, () => {
     write_file("book", "the last edition")

@@ -2,12 +2,13 @@
 import unicode
 import ./compile { Compiled }
 import ./costs { Cost }
+import ./explore { Stuck, TooManySituations }
 import ./layout
-import ./story { Story }
+import ./story { Mistake, Story }
 
 pub fn summary(tale: Story, compiled: Compiled) -> Text {
   scenes = tale.scenes.size.with_noun("scene", "scenes")
-  situations = compiled.situations.size.with_noun("situation", "situations")
+  situations = compiled.explored.situations.size.with_noun("situation", "situations")
   passages = compiled.book.passages.size.with_noun("passage", "passages")
   totals = "{scenes}, {situations}, {passages}, about {pages(compiled.lines)} pages."
   if compiled.costs.is_empty() { totals } else { "{totals}\n\n{cost_table(compiled.costs)}" }
@@ -28,3 +29,24 @@ fn cost_table(dearest_first: [Cost]) -> Text {
 }
 
 fn pages(lines: Int) -> Text { (F64(lines) / F64(layout.lines_per_page)).to_fixed(1) }
+
+pub fn mistake_text(file: Str, mistake: Mistake) -> Text {
+  "{file}:{mistake.line}: {mistake.message}"
+}
+
+pub fn stuck_text(file: Str, stuck: Stuck) -> Text {
+  var text = mistake_text(file, stuck.mistake)
+  if not stuck.steps.is_empty() { text.add("\nA reader gets there by these choices:") }
+  for step in stuck.steps {
+    text.add("\n  {step.scene}: {if step.label.is_empty() { "(reads on)" } else { step.label }}")
+  }
+
+  text
+}
+
+pub fn excess_text(excess: TooManySituations) -> Text {
+  """
+    the story has more than {excess.limit.with_noun("situation", "situations")}.
+    Raise --limit, or set each variable back to one value once the story is done with it.
+    """
+}
