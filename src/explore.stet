@@ -10,7 +10,8 @@ pub type Limit = Int where it >= 1
 // Each situation has the same position as its passage.
 pub data Exploration { situations: List<Situation>, draft: Book }
 
-pub data TooManySituations { limit: Limit }
+// It names the scene that had the most situations so far, and the variables that differ among them.
+pub data TooManySituations { limit: Limit, scene: Text, variables: List<Text> }
 
 // A mistake that only shows in some situations, with a shortest way to one of them.
 pub data Stuck { mistake: Mistake, steps: List<Step> }
@@ -43,7 +44,7 @@ pub fn explore(story: Story, limit: Limit) -> Exploration {
     }
 
     targets = positions_in(edit found, shown.next)
-    if found.size > limit { fail TooManySituations { limit } }
+    if found.size > limit { fail too_many(story, found, limit) }
     passage = Passage { wording: share(edit wordings, shown.wording), targets }
     proof one_more_shows(story, known, found.keys(), passages, passage)
     proof new_ones_follow(passages, passage, known.size, found.size)
@@ -105,4 +106,18 @@ fn steps_to(goal: Size, story: Story, found: Set<Situation>, passages: [Passage]
   }
 
   steps.reversed()
+}
+
+fn too_many(story: Story, found: Set<Situation>, limit: Limit) -> TooManySituations {
+  var counts = List.filled(story.scenes.size, 0)
+  for situation in found { counts[situation.scene] += 1 }
+  busiest = counts.find_max_by(count => count) else panic("a story has a scene")
+  there = found.filter(situation => situation.scene == busiest)
+  var variables = List<Text>()
+  for index, variable in story.variables {
+    first = there.key_at(0).values[index]
+    if there.any(situation => situation.values[index] != first) { variables.push(variable.name) }
+  }
+
+  TooManySituations { limit, scene: story.scenes[busiest].name, variables }
 }

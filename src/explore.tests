@@ -27,7 +27,12 @@ test "makes a passage for each situation that can be reached" {
 
 test "the limit is exact" {
   expect explore(stories.parse(purse), 4).situations.size == 4
-  expect explore(stories.parse(purse), 3) fails TooManySituations { limit: 3 }
+  expect explore(stories.parse(purse), 3) fails TooManySituations {
+    limit: 3,
+    scene: "market",
+    variables: ["coins"],
+  }
+
   expect explore(stories.parse("== a\n-> a"), 1).situations.size == 1
 }
 

@@ -83,6 +83,16 @@ test "over the limit, nothing is printed or saved" with scenarios {
   })
 }
 
+test "over the limit, the writer is told where the situations multiply" with scenarios {
+  with_story(
+    "variable hat: no, yes\nvariable n: 0, 1, 2\n== a\n-> a\nraise n if n is not 2",
+    () => {
+      expect run_command("story --limit 2").stderr.lines()[1]
+        == "So far 'a' has the most, which differ in n."
+    },
+  )
+}
+
 test "a mistake names its line, and the way there if that matters" with scenarios {
   with_story("== a\n* Go -> b", () => {
     expect run_command("story") == refusal(1, "story:2: there's no scene called 'b'")

@@ -45,8 +45,12 @@ pub fn stuck_text(file: Str, stuck: Stuck) -> Text {
 }
 
 pub fn excess_text(excess: TooManySituations) -> Text {
-  """
-    the story has more than {excess.limit.with_noun("situation", "situations")}.
-    Raise --limit, or set each variable back to one value once the story is done with it.
-    """
+  var text = "the story has more than {excess.limit.with_noun("situation", "situations")}.\n"
+  if not excess.variables.is_empty() {
+    text.add(
+      "So far '{excess.scene}' has the most, which differ in {excess.variables.join(", ")}.\n"
+    )
+  }
+
+  text + "Raise --limit, or set each variable back to one value once the story is done with it."
 }
