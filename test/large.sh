@@ -1,0 +1,50 @@
+#!/bin/sh
+# Runs the built program on two stories that have about as many situations as the limit allows.
+set -eu
+
+# A clock with a million readings, of which only the last looks different. Nothing can merge, and
+# finding that out a step at a time would take a million passes over the book.
+values=$(seq -s ', ' 0 99)
+cat > clock <<STORY
+variable a: $values
+variable b: $values
+variable c: $values
+== tick
+{if a is 99 and b is 99 and c is 99}Midnight.{else}Tick.{end}
+-> tick
+  only if c is not 99
+  raise c
+-> tick
+  only if c is 99 and b is not 99
+  set c to 0
+  raise b
+-> tick
+  only if c is 99 and b is 99
+  set c to 0 if a is not 99
+  set b to 0 if a is not 99
+  raise a if a is not 99
+STORY
+"$PROGRAM" clock -o book 2> report
+grep -q '1,000,000 situations, 1,000,000 passages' report
+test "$(grep -c '^Turn to' book)" = 1000000
+
+# A row of forks that each set a flag, and an ending that reads only the first flag.
+forks() {
+  for n in $(seq "$1"); do echo "variable v$n: no, yes"; done
+  for n in $(seq "$1"); do
+    printf '%s\n' "== s$n" "Fork $n." "* No -> s$((n + 1))" "* Yes -> s$((n + 1))" "set v$n to yes"
+  done
+  printf '%s\n' "== s$(($1 + 1))" 'You said {v1}.'
+}
+
+forks 18 > wide
+"$PROGRAM" wide -o book 2> report
+grep -q '524,287 situations, 37 passages' report
+grep -Eq '^v1 +[0-9.]+ +18 ' report
+
+forks 40 > huge
+code=0
+"$PROGRAM" huge > book 2> report || code=$?
+test "$code" = 1
+test ! -s book
+grep -q 'more than 1,000,000 situations' report
