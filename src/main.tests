@@ -13,7 +13,7 @@ const knock = """
 const knock_book =
   "Knock\n\n\n— 1 —\n\nA door.\n\nKnock\tturn to 2\n\n\n— 2 —\n\nIt opens.\n\nTHE END\n\n\n"
 
-fn with_story(source: Str, scene: fn()) {
+fn with_story(source: [u8], scene: fn()) {
   scenarios.run(main, autostart: false, () => {
     write_file("story", source)
     scene()
@@ -31,6 +31,22 @@ test "prints the book, or saves it" with scenarios {
     expect run_command("story --no-wrap -o book") == CommandResult { stderr: printed.stderr }
     expect read_file("book") == knock_book
     expect run_command("story").stdout.contains("  * Knock ....")
+  })
+}
+
+const ferry: [u8] = embed "../examples/last-ferry.story"
+
+test "the example in README.md" with scenarios {
+  with_story(ferry, () => {
+    expect run_command("story -o book").stderr.lines() == [
+      "9 scenes, 54 situations, 29 passages, about 6.8 pages.",
+      "",
+      "Variable  Extra pages  Extra passages  Most copied scene",
+      "opened            2.3              10  road",
+      "trust             2.0               9  road",
+      "coins             1.0               4  road",
+      "ẹ̀wà               0.0               0  -",
+    ]
   })
 }
 
