@@ -13,3 +13,25 @@
 4. I can reach every passage, starting from passage 1.
 5. We never pay to print two passages that read alike from there on.
 6. A story with more situations than the limit is refused. We never get part of a book.
+
+## Other rules
+- The limit counts situations before they're merged.
+- Passages read alike only if their choices are in the same order. Different scenes can merge.
+- Spare spaces and empty paragraphs are dropped, and each line is put in Unicode's normal form C.
+- A name is made of letters in any alphabet, digits, `_` and `-`, and its case matters. A variable
+  can't be called `if`, `else`, `end` or `not`, and a value can't be called `not` or `at`.
+- "A few values" is taken to mean 256 at most. Values that are numbers have to be in rising order.
+- A condition or an `{if}` can be nested about 200 deep.
+- A choice's effects happen in order, and each one's `if` sees what the earlier ones did.
+- A story is refused if a reader could be offered none of a scene's choices, a choice without words
+  beside another, or one that would raise or lower a variable past its end. The message lists a
+  shortest way there.
+- A story is refused if its prose has a control character, a `->`, or a line that's a whole
+  instruction, such as `set wet to yes`. Only one mistake is reported in a run.
+- These get a warning, and the book is still made: a scene that can't be reached or a choice that's
+  never on offer (both are left out), a situation with no way to an ending, and a "turn to 12" that
+  the writer typed, which is printed as it stands and isn't covered by rule 3.
+- Among copies that differ only by one variable, it's charged for all but the longest. Of variables
+  that always change together, the one that's declared first is charged.
+- Pages are counted in the wrapped layout, even with `--no-wrap`.
+- `--out` replaces its file all at once or not at all, and is refused if it names the story.
