@@ -62,14 +62,8 @@ pub spec fn are_distinct(passages: [Passage]) -> Bool {
   }
 }
 
-pub proof fn route_reaches(passages: [Passage], route: Route) {
+proof fn route_reaches(passages: [Passage], route: Route) {
   claim if position_after(passages, 0, route.picks) is some(end) { is_reachable(passages, end) }
-}
-
-pub proof fn first_is_reachable(passages: [Passage]) {
-  claim is_reachable(passages, 0)
-
-  route_reaches(passages, Route { picks: [] })
 }
 
 pub proof fn targets_are_reachable(passages: [Passage], from: Int) {

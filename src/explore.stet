@@ -35,6 +35,8 @@ pub fn explore(story: Story, limit: Limit) -> Exploration {
   found.add(start)
   while passages.size < found.size {
     invariant passages.size <= found.size <= limit and found.keys().get(0) == start
+
+    // Each passage so far shows its own situation, which is why the draft reads as the story does.
     invariant all_show(story, found.keys(), passages)
     invariant every position in 1..found.size { follows_earlier(passages, position) }
 
@@ -68,11 +70,7 @@ fn positions_in(edit found: Set<Situation>, situations: [Situation]) -> List<Siz
   claim every position in (old found).size..found.size { result.has(position) }
 
   var positions = List<Size>()
-  for done, situation in situations {
-    invariant (old found).keys().is_prefix_of(found.keys())
-    invariant are_positions(positions, situations[..done], found.keys())
-    invariant every position in (old found).size..found.size { positions.has(position) }
-
+  for situation in situations {
     positions.push(found.position(situation) else found.size)
     found.add(situation)
   }

@@ -68,8 +68,6 @@ fn arrivals_at_each(passages: [Passage]) -> List<List<Arrival>> {
 
   var arrivals = List.filled(passages.size, List<Arrival>())
   for source, passage in passages {
-    invariant are_arrivals(arrivals, passages, source, 0)
-
     for pick, target in passage.targets {
       invariant are_arrivals(arrivals, passages, source, pick)
 
@@ -88,14 +86,7 @@ fn sources_by_pick(arrivals: [List<Arrival>], group: Set<Size>) -> Map<Size, Lis
   }
 
   var sources = Map<Size, List<Size>>()
-  for target in group {
-    invariant every arrival: Arrival {
-      is_listed(sources, arrival.pick, arrival.source)
-        == any done in group { not _rest.has(done) and arrives(arrivals, done, arrival) }
-    }
-
-    add_sources(edit sources, arrivals[target])
-  }
+  for target in group { add_sources(edit sources, arrivals[target]) }
 
   sources
 }

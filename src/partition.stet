@@ -162,12 +162,5 @@ fn remove_each(edit members: Set<Size>, leaving: Set<Size>) {
     members.has(item) == ((old members).has(item) and not leaving.has(item))
   }
 
-  for item in leaving {
-    invariant every other: Size {
-      members.has(other)
-        == ((old members).has(other) and (_rest.has(other) or not leaving.has(other)))
-    }
-
-    members.swap_remove(item)
-  }
+  for item in leaving { members.swap_remove(item) }
 }

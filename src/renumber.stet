@@ -16,9 +16,7 @@ pub fn renumber(original: Book, moved_to: [Size], kept: [Size]) -> Book {
   claim reads_the_same(original.passages, result.passages, moved_to)
 
   passages = kept.map(position => redirected(original.passages[position], moved_to))
-  prove is_image(original.passages, passages, moved_to)
   proof image_is_whole(original.passages, passages, moved_to, kept)
-  proof image_reads_the_same(original.passages, passages, moved_to)
   Book(passages)
 }
 

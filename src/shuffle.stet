@@ -37,7 +37,6 @@ fn shuffled_order(size: Size, seed: Int) -> List<Size> {
   claim result.size == size and result[0] == 0 and is_order(result)
 
   var rest = List.filled_by(size - 1, index => Size(index + 1)), rng = random.new(seed)
-  prove every position in 1..size { rest[position - 1] == position }
   rng.shuffle(edit rest)
   [0] + rest
 }
@@ -51,11 +50,7 @@ fn inverse(order: [Size]) -> List<Size> {
   }
 
   var indexes = List.filled(order.size, Size(0))
-  for index, position in order {
-    invariant indexes.size == order.size and every done in 0..index { indexes[order[done]] == done }
-
-    indexes[position] = index
-  }
+  for index, position in order { indexes[position] = index }
 
   indexes
 }

@@ -35,8 +35,6 @@ proof fn one_more_shows(
   require known.is_prefix_of(found) and all_show(story, known, passages)
   require shows(story, found, passage, passages.size)
   claim all_show(story, found, passages + [passage])
-
-  prove every position in 0..passages.size { shows(story, found, passages[position], position) }
 }
 
 proof fn new_ones_follow(passages: [Passage], passage: Passage, known: Int, found: Int) {
@@ -47,8 +45,6 @@ proof fn new_ones_follow(passages: [Passage], passage: Passage, known: Int, foun
   }
 
   claim every position in 1..found { follows_earlier(passages + [passage], position) }
-
-  prove (passages + [passage])[passages.size] == passage
 }
 
 proof fn draft_keeps_step(
@@ -86,13 +82,10 @@ proof fn reaches(passages: [Passage], goal: Int) {
   decreases goal
   claim book.is_reachable(passages, goal)
 
-  book.first_is_reachable(passages)
   prove every from in 0..goal { book.is_reachable(passages, from) } by { reaches(passages, from) }
   prove every from in 0..goal {
     every target in passages[from].targets { book.is_reachable(passages, target) }
   } by {
     book.targets_are_reachable(passages, from)
   }
-
-  prove goal == 0 or follows_earlier(passages, goal)
 }

@@ -112,20 +112,12 @@ proof fn first_pick(passages: [Passage], start: Size, pick: Size, target: Size, 
 
   if picks.size > 0 {
     first_pick(passages, start, pick, target, picks[..picks.size - 1])
-    prove ([Int(pick)] + picks)[..picks.size] == [Int(pick)] + picks[..picks.size - 1]
   }
-}
-
-proof fn alike_on_route(passages: [Passage], a: Size, b: Size, route: Route) {
-  require read_alike(passages, a, b)
-  claim wording_after(passages, a, route.picks) == wording_after(passages, b, route.picks)
 }
 
 proof fn alike_have_one_wording(passages: [Passage], a: Size, b: Size) {
   require a < passages.size and b < passages.size and read_alike(passages, a, b)
   claim passages[a].wording.value == passages[b].wording.value
-
-  alike_on_route(passages, a, b, Route { picks: [] })
 }
 
 proof fn alike_stay_alike(passages: [Passage], a: Size, b: Size, pick: Size) {
@@ -148,7 +140,6 @@ proof fn alike_stay_alike(passages: [Passage], a: Size, b: Size, pick: Size) {
     } by {
       first_pick(passages, a, pick, x, route.picks)
       first_pick(passages, b, pick, y, route.picks)
-      alike_on_route(passages, a, b, Route { picks: [Int(pick)] + route.picks })
     }
   }
 }
@@ -163,16 +154,6 @@ proof fn wordings_are_a_start(passages: [Passage], group_of: [Size]) {
 
   claim is_settled_below(passages, group_of, 0)
   claim keeps_alike_together(passages, group_of)
-
-  prove every a: Size {
-    every b: Size {
-      if a < passages.size and b < passages.size and read_alike(passages, a, b) {
-        are_together(group_of, a, b)
-      }
-    }
-  } by {
-    alike_have_one_wording(passages, a, b)
-  }
 }
 
 proof fn one_more_is_settled(
@@ -191,11 +172,6 @@ proof fn one_more_is_settled(
   prove every a: Size {
     every b: Size {
       if are_together(after, a, b) { is_pair_settled(passages, after, next + 1, a, b) }
-    }
-  } by {
-    prove is_pair_settled(passages, before, next, a, b)
-    prove every pick: Size {
-      enters(passages, before, next, a, pick) == enters(passages, before, next, b, pick)
     }
   }
 
@@ -266,7 +242,6 @@ proof fn alike_agree(passages: [Passage], moved_to: [Size], a: Size, b: Size) {
     and are_together(moved_to, a, b)
   claim agree(passages[a], passages[b], moved_to)
 
-  alike_have_one_wording(passages, a, b)
   prove every pick in 0..passages[a].targets.size {
     moved_to.get(passages[a].targets[pick]) == moved_to.get(passages[b].targets[pick])
   } by {

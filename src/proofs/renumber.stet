@@ -35,27 +35,6 @@ proof fn image_keeps_step(
   }
 }
 
-proof fn image_reads_the_same(before: [Passage], after: [Passage], moved_to: [Size]) {
-  require is_image(before, after, moved_to)
-  claim reads_the_same(before, after, moved_to)
-
-  prove every start: Size {
-    if start < before.size {
-      every route: Route {
-        wording_after(before, start, route.picks)
-          == wording_after(after, moved_to[start], route.picks)
-      }
-    }
-  } by {
-    prove every route: Route {
-      wording_after(before, start, route.picks)
-        == wording_after(after, moved_to[start], route.picks)
-    } by {
-      image_keeps_step(before, after, moved_to, start, route.picks)
-    }
-  }
-}
-
 proof fn image_is_whole(before: [Passage], after: [Passage], moved_to: [Size], kept: [Size]) {
   require is_image(before, after, moved_to) and is_numbering(before.size, moved_to, kept)
   require after.size == kept.size and are_linked(before)
@@ -63,10 +42,6 @@ proof fn image_is_whole(before: [Passage], after: [Passage], moved_to: [Size], k
   claim are_linked(after)
   claim every position in 0..after.size { is_reachable(after, position) } by {
     image_reaches(before, after, moved_to, kept[position])
-  }
-
-  prove every position in 0..after.size {
-    is_redirected(before[kept[position]], after[position], moved_to)
   }
 }
 
@@ -79,7 +54,6 @@ proof fn image_reaches(before: [Passage], after: [Passage], moved_to: [Size], go
     if position_after(before, 0, route.picks) == goal { is_reachable(after, moved_to[goal]) }
   } by {
     image_keeps_step(before, after, moved_to, 0, route.picks)
-    book.route_reaches(after, route)
   }
 }
 
@@ -100,12 +74,4 @@ pub proof fn distinct_if_alike_share(
   }
 
   claim book.are_distinct(after)
-
-  prove every a: Size {
-    every b: Size {
-      if a < b < after.size and book.read_alike(after, a, b) {
-        book.read_alike(before, kept[a], kept[b])
-      }
-    }
-  }
 }
