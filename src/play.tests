@@ -1,3 +1,6 @@
+import ./model/tales { State }
+import ./model/writer
+import ./parse/stories
 import ./story { Branch, Condition, Scene, Variable, always_true }
 
 const is_high: Condition = :between(0, 2, 2)
@@ -69,4 +72,33 @@ test "a reader is never stranded, or asked to make a choice that has no words" {
   }
 
   expect view(market([], [choice_of("")]), with_trust(0)).wording.labels == [""]
+}
+
+fn situation_of(state: State) -> Situation {
+  Situation { scene: state.scene, values: state.values.map(value => Value(value)) }
+}
+
+test "random stories are parsed and played as a plain model plays them" {
+  var complaints = Set<Text>()
+  for seed in 0..300 {
+    model = writer.random_tale(seed)
+    story = stories.parse(model.source())
+    expect opening(story) == situation_of(model.start())
+    for state, _ in model.distances() {
+      shown = view(story, situation_of(state)) catch Mistake(mistake) {
+        expect model.play(state) is none
+        complaints.add(mistake.message)
+        continue
+      }
+
+      turn = model.play(state) else panic("story {seed} has a mistake that wasn't noticed")
+      expect shown.wording.text == turn.sight.paragraphs.join("\n")
+      expect shown.wording.labels == turn.sight.labels
+      expect shown.next == turn.next.map(situation_of)
+    }
+  }
+
+  for kind in ["can't raise", "can't lower", "is on offer", "has no words"] {
+    expect complaints.any(message => message.contains(kind))
+  }
 }
