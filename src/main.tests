@@ -1,5 +1,8 @@
 // These tests run the real main on a simulated machine.
 import server/scenarios { CommandResult, check_all_or_nothing, read_file, run_command, write_file }
+import ./model/reader
+import ./model/tales { Tale }
+import ./model/writer
 
 const knock = """
   title: Knock
@@ -130,4 +133,110 @@ test "trouble with the command line or the files" with scenarios {
     expect run_command("story -o ./story") == refusal(2, "the book would overwrite the story")
     expect read_file("story") == knock
   })
+}
+
+test "--seed decides the order of the passages, and not the report" with scenarios {
+  with_story(ferry, () => {
+    usual = run_command("story")
+    expect run_command("story --seed 1") == usual
+    var books = Set.of([usual.stdout])
+    for seed in [0, 2, -2, Int.min_value(), Int.max_value()] {
+      shuffled = run_command("story --seed {seed}")
+      expect shuffled.exit_code == 0 and shuffled.stderr == usual.stderr
+      expect run_command("story --seed {seed}") == shuffled
+      books.add(shuffled.stdout)
+    }
+
+    expect books.size == 6
+    expect run_command("story --seed soon").exit_code == 2
+  })
+}
+
+fn printed_book(options: Str, is_saved: Bool) -> Text {
+  ran = run_command(if is_saved { "story {options} -o book" } else { "story {options}" })
+  expect ran.exit_code == 0
+  if is_saved { read_file("book") else panic("no book was saved") } else { ran.stdout }
+}
+
+test "the printed book reads as the story does, and has no passage to spare" with scenarios {
+  set_time_limit(120s)
+  var with_copies = 0, with_merges = 0, with_wrapped_text = 0, with_wrapped_label = 0
+  with_story(
+    "",
+    () => for index, tale in writer.sound_tales(600) {
+      write_file("story", tale.source())
+      is_wrapped = index % 3 != 0
+      options = if is_wrapped { "--seed {index}" } else { "--seed {index} --no-wrap" }
+      printed = printed_book(options, is_saved: index % 2 == 0)
+      edition = reader.read_edition(printed, tale.title, is_wrapped)
+
+      found_at = edition.read_beside(tale)
+      expect Set.of(found_at.values()) == Set.of(edition.entries.keys())
+      expect edition.alike_pairs().all(((a, b)) => a == b)
+      if edition.entries.size > tale.scenes.size { with_copies += 1 }
+      if edition.entries.size < found_at.size { with_merges += 1 }
+      if printed.contains("folded,\nas she said") { with_wrapped_text += 1 }
+      if printed.contains("almond\n    tree") { with_wrapped_label += 1 }
+    },
+  )
+
+  expect with_copies > 75 and with_merges > 150
+  expect with_wrapped_text > 10 and with_wrapped_label > 10
+}
+
+test "a sound story gets a book exactly when its situations are within the limit" with scenarios {
+  set_time_limit(120s)
+  with_story(
+    "",
+    () => for tale in writer.sound_tales(100) {
+      write_file("story", tale.source())
+      count = tale.distances().size
+      enough = run_command("story --limit {count}")
+      expect enough.exit_code == 0 and enough.stderr.contains(", {count} situation")
+      if count == 1 { continue }
+      short = run_command("story --limit {count - 1}")
+      expect short.exit_code == 1 and short.stdout == ""
+      expect short.stderr.starts_with("turnto: the story has more than {count - 1} situation")
+    },
+  )
+}
+
+// Several choices can have the same label, so this follows them all.
+fn leads_to_a_mistake(tale: Tale, steps: [Str]) -> Bool {
+  var states = Set.of([tale.start()])
+  for step in steps {
+    var next = Set<tales.State>()
+    for state in states {
+      turn = tale.play(state) else continue
+      for pick, label in turn.sight.labels {
+        words: Str = if label.is_empty() { "(reads on)" } else { label }
+        if step == "  s{state.scene}: {words}" { next.add(turn.next[pick]) }
+      }
+    }
+
+    states = next
+  }
+
+  states.any(state => tale.play(state) is none)
+}
+
+test "a story with a mistake gets no book, and a shortest way to the mistake" with scenarios {
+  set_time_limit(120s)
+  var long_ways = 0
+  with_story(
+    "",
+    () => for seed in 0..300 {
+      tale = writer.random_tale(seed)
+      broken = tale.distances().filter((state, _) => tale.play(state) is none)
+      nearest = broken.values().min() else continue
+      write_file("story", tale.source())
+      refused = run_command("story")
+      expect refused.exit_code == 1 and refused.stdout == ""
+      steps = refused.stderr.lines().filter(line => line.starts_with("  "))
+      expect steps.size == nearest and leads_to_a_mistake(tale, steps)
+      if nearest > 1 { long_ways += 1 }
+    },
+  )
+
+  expect long_ways > 10
 }

@@ -44,6 +44,17 @@ pub fn random_tale(seed: Int) -> Tale {
   Tale { title, variables, scenes: List.filled_by(scene_count, _ => writer.scene()) }
 }
 
+pub fn sound_tales(count: Size) -> List<Tale> {
+  var sound = List<Tale>(), seed = 0
+  while sound.size < count {
+    tale = random_tale(seed)
+    if tale.is_sound() { sound.push(tale) }
+    seed += 1
+  }
+
+  sound
+}
+
 fn word(text: Str) -> Part { :phrase(Phrase { typed: text, shown: text }) }
 
 // Many texts and labels are one and the same word, so that different scenes often look alike.

@@ -1,0 +1,93 @@
+// Reads a book from its printed text alone, as a person would.
+import unicode
+import ./tales { Sight, State, Tale }
+
+// `lines` is the room that it takes, with the gap below it.
+pub data Entry { sight: Sight, numbers: List<Int>, lines: Int }
+pub data Edition { entries: Map<Int, Entry> }
+
+// It expects every line to be part of the title or of a passage, and the numbers to run from 1.
+pub fn read_edition(printed: Str, title: Text?, is_wrapped: Bool) -> Edition {
+  var sections = printed.split_text("\n\n\n").list()
+  expect sections.pop() == ""
+  if title is some(text) { expect sections.remove(0).trim() == text }
+  var entries = Map<Int, Entry>()
+  for index, section in sections {
+    blocks = section.split_text("\n\n").list()
+    expect blocks[0].trim() == "— {index + 1} —"
+    choices = read_choices(blocks[blocks.size - 1], is_wrapped)
+    sight = Sight {
+      paragraphs: blocks[1..blocks.size - 1].map(block => read_paragraph(block, is_wrapped)),
+      labels: choices.map(choice => choice.0),
+    }
+
+    numbers = choices.map(choice => choice.1.to_int() else panic("that isn't a number"))
+    entries[index + 1] = Entry { sight, numbers, lines: section.lines().size + 2 }
+  }
+
+  Edition { entries }
+}
+
+fn read_paragraph(block: Str, is_wrapped: Bool) -> Text {
+  if not is_wrapped { return block }
+  expect block.lines().all(row => unicode.display_width(row) <= 64 or not row.contains(" "))
+  block.replace("\n", " ")
+}
+
+// Each label, with what follows its "turn to".
+fn read_choices(block: Str, is_wrapped: Bool) -> List<(Text, Text)> {
+  if block.trim() == "THE END" { return [] }
+  if block.strip_prefix("Turn to ")?.strip_suffix(".") is some(number) { return [("", number)] }
+  rows: Text = if is_wrapped { block.replace("\n    ", " ") } else { block }
+  rows.lines().map(row => read_choice(row, is_wrapped) else panic("that isn't a choice"))
+}
+
+fn read_choice(row: Str, is_wrapped: Bool) -> (Text, Text)? {
+  if not is_wrapped {
+    (label, number) = row.cut_text("\tturn to ")
+    return (label, try number)
+  }
+
+  (with_dots, number) = (try row.strip_prefix("  * ")).cut_last_text(". turn to ")
+  (try with_dots.trim_end_chars(".").strip_suffix(" "), try number)
+}
+
+// Reads the book and the story side by side, along every choice, and expects them to agree. Returns
+// the number that each state is found at.
+pub fn Edition.read_beside(self, tale: Tale) -> Map<State, Int> {
+  var found_at = Map<State, Int>()
+  var waiting: List<(State, Int)> = [(tale.start(), 1)]
+  while waiting.pop() is some((state, number)) {
+    if found_at.get(state) is some(earlier) {
+      expect number == earlier
+      continue
+    }
+
+    found_at[state] = number
+    turn = tale.play(state) else panic("a story with a mistake was printed")
+    entry = @entries.get(number) else panic("there's no passage {number}")
+    expect entry.sight == turn.sight
+    for pick, next in turn.next { waiting.push((next, entry.numbers[pick])) }
+  }
+
+  found_at
+}
+
+// Starts with all pairs that look the same, and drops those whose choices lead to a dropped pair.
+pub fn Edition.alike_pairs(self) -> Set<(Int, Int)> {
+  var pairs = Set<(Int, Int)>()
+  for a, first in @entries {
+    for b, second in @entries {
+      if first.sight == second.sight { pairs.add((a, b)) }
+    }
+  }
+
+  loop {
+    left = pairs.filter(((a, b)) => {
+      every pick, number in @entries[a].numbers { pairs.has((number, @entries[b].numbers[pick])) }
+    })
+
+    if left.size == pairs.size { return pairs }
+    pairs = left
+  }
+}
