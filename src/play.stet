@@ -1,5 +1,5 @@
-// What a story means: what its reader sees in each situation, and where each choice leads. This is
-// the "original story" that a book has to agree with.
+// Works out what a reader sees in one situation, and where each choice leads.
+import ./meaning
 import ./story { Choice, Effect, Mistake, Piece, Story, Value }
 
 // All that the story remembers as the reader enters a scene.
@@ -34,10 +34,26 @@ pub fn try_view(story: Story, situation: Situation) -> View? {
 
 pub fn view(story: Story, situation: Situation) -> View {
   claim if succeeds { result.next.size == result.wording.labels.size }
+  claim fails == meaning.has_mistake(story, situation)
+  claim if succeeds { meaning.is_shown(result.wording, story, situation) }
+  claim if succeeds {
+    every pick, choice in meaning.offered(story, situation) {
+      meaning.outcome(story, choice, situation) == result.next.get(pick)
+    }
+  }
 
   scene = story.scenes[situation.scene]
   var labels = List<Text>(), next = List<Situation>()
-  for choice in scene.choices {
+  for done, choice in scene.choices {
+    spec so_far =
+      scene.choices[..done].filter(each => meaning.is_true(each.condition, situation.values))
+
+    invariant labels.size == next.size == so_far.size
+    invariant every pick, each in so_far {
+      labels[pick].bytes == meaning.text_of(story, each.label, situation.values)
+        and meaning.outcome(story, each, situation) == next[pick]
+    }
+
     if not choice.condition.holds(situation.values) { continue }
     labels.push(render(story, choice.label, situation.values))
     next.push(choose(story, choice, situation.values))
@@ -57,8 +73,16 @@ pub fn view(story: Story, situation: Situation) -> View {
 
 // Effects happen in order, and each one's condition sees what the earlier ones did.
 fn choose(story: Story, choice: Choice, before: [Value]) -> Situation {
+  claim fails == (meaning.values_after(story, choice.effects, before) is none)
+  claim if succeeds {
+    result.scene == choice.target
+      and meaning.values_after(story, choice.effects, before) == result.values
+  }
+
   var values = copy before
-  for effect in choice.effects {
+  for done, effect in choice.effects {
+    invariant meaning.values_after(story, choice.effects[..done], before) == values
+
     if effect.condition.holds(values) {
       values[effect.variable] = changed(story, effect, values[effect.variable])
     }
@@ -84,13 +108,21 @@ fn changed(story: Story, effect: Effect, value: Value) -> Value {
 }
 
 fn render(story: Story, pieces: [Piece], values: [Value]) -> Text {
+  claim result.bytes == meaning.text_of(story, pieces, values)
+
   var text = ""
   add_pieces(edit text, story, pieces, values)
   tidy(text)
 }
 
 fn add_pieces(edit text: Text, story: Story, pieces: [Piece], values: [Value]) {
-  for piece in pieces {
+  claim text.bytes
+    == (old text).bytes + pieces.flat_map(piece => meaning.spelled(story, piece, values))
+
+  for done, piece in pieces {
+    invariant text.bytes
+      == (old text).bytes + pieces[..done].flat_map(each => meaning.spelled(story, each, values))
+
     match piece {
       :words(words) => text.add(words)
       :value_of(variable) => text.add(story.variables[variable].values[values[variable]])
@@ -106,15 +138,36 @@ fn add_pieces(edit text: Text, story: Story, pieces: [Piece], values: [Value]) {
 // Drops the spare spaces and empty paragraphs that hidden sentences leave behind, so that texts
 // which look alike on paper are equal.
 fn tidy(text: Str) -> Text {
+  claim result.bytes == meaning.tidied(text.bytes.parts('\n'))
+
   var tidied = ""
+  spec paragraphs = text.bytes.parts('\n')
   for paragraph in text.split('\n') {
-    var gap: Ascii = '\n'
-    for word in paragraph.words() {
-      if not tidied.is_empty() { tidied.push(gap) }
-      tidied.add(word)
-      gap = ' '
-    }
+    spec done = paragraphs.size - _rest.remaining().size
+
+    invariant done >= 0 and _rest.remaining() == paragraphs[done..]
+    invariant tidied.bytes == meaning.tidied(paragraphs[..done])
+
+    add_paragraph(edit tidied, paragraph)
   }
 
   tidied
+}
+
+fn add_paragraph(edit text: Text, paragraph: Str) {
+  spec words = paragraph.bytes.word_list()
+  claim text.bytes == meaning.joined((old text).bytes, '\n', meaning.spaced(words))
+
+  var gap: Ascii = '\n'
+  for word in paragraph.words() {
+    spec done = words.size - _rest.remaining().size
+
+    invariant done >= 0 and _rest.remaining() == words[done..]
+    invariant text.bytes == meaning.joined((old text).bytes, '\n', meaning.spaced(words[..done]))
+    invariant gap == if meaning.spaced(words[..done]).size == 0 { '\n' } else { ' ' }
+
+    if not text.is_empty() { text.push(gap) }
+    text.add(word)
+    gap = ' '
+  }
 }

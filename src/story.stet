@@ -1,4 +1,5 @@
 // A story as its writer gave it, with each name replaced by a position in one of its lists.
+import ./meaning
 
 // A position in a variable's list of values. It's one byte because every situation holds one for
 // each variable.
@@ -44,6 +45,8 @@ pub data Mistake { line: Int, message: Text }
 
 // `values` has the current value of each of the story's variables.
 pub fn Condition.holds(self, values: [Value]) -> Bool {
+  claim result == meaning.is_true(self, values)
+
   match self {
     :between(variable, low, high) => low <= values[variable] <= high
     :opposite(inner) => not inner.holds(values)

@@ -1,0 +1,94 @@
+// What a story means: what its reader sees in each situation, and where each choice leads. This is
+// the "original story" that a book has to agree with. It's only for claims, and calls none of the
+// program's code, so that a slip there can't change both sides of one.
+import ./play { Situation, Wording }
+import ./story { Branch, Choice, Condition, Effect, Piece, Scene, Story, Value }
+
+pub spec fn is_true(condition: Condition, values: [Value]) -> Bool {
+  match condition {
+    :between(variable, low, high) => values.get(variable) is some(value) and low <= value <= high
+    :opposite(inner) => not is_true(inner, values)
+    :all_of(parts) => every part in parts { is_true(part, values) }
+    :any_of(parts) => any part in parts { is_true(part, values) }
+  }
+}
+
+// This is none if an effect would take a variable past either end.
+pub spec fn values_after(story: Story, effects: [Effect], start: [Value]) -> [Value]? {
+  claim if result is some(values) { values.size == start.size }
+
+  effect = effects.last() else return start
+  values = try values_after(story, effects[..effects.size - 1], start)
+  if not is_true(effect.condition, values) { return values }
+  value = try values.get(effect.variable)
+  count = (try story.variables.get(effect.variable)).values.size
+  match effect.change {
+    :set(given) => values.with_item_at(effect.variable, given)
+    :raise if value + 1 < min(count, 256) => values.with_item_at(effect.variable, value + 1)
+    :lower if value >= 1 => values.with_item_at(effect.variable, value - 1)
+    :raise | :lower => none
+  }
+}
+
+pub spec fn spelled(story: Story, piece: Piece, values: [Value]) -> [u8] {
+  match piece {
+    :words(words) => words.bytes
+    :value_of(variable) => value_name(story, variable, values) else []
+    :first_of(branches) => {
+      first = branches.find_where(branch => is_true(branch.condition, values)) else return []
+      branches[first].pieces.flat_map(inner => spelled(story, inner, values))
+    }
+  }
+}
+
+spec fn value_name(story: Story, variable: Int, values: [Value]) -> [u8]? {
+  (try (try story.variables.get(variable)).values.get(try values.get(variable))).bytes
+}
+
+// One space between words, and one line feed between the paragraphs that have any.
+pub spec fn tidied(paragraphs: [[u8]]) -> [u8] {
+  last = paragraphs.last() else return []
+  joined(tidied(paragraphs[..paragraphs.size - 1]), '\n', spaced(last.word_list()))
+}
+
+pub spec fn spaced(words: [[u8]]) -> [u8] {
+  last = words.last() else return []
+  joined(spaced(words[..words.size - 1]), ' ', last)
+}
+
+pub spec fn joined(a: [u8], gap: u8, b: [u8]) -> [u8] {
+  if a.size == 0 or b.size == 0 { a + b } else { a + [gap] + b }
+}
+
+pub spec fn text_of(story: Story, pieces: [Piece], values: [Value]) -> [u8] {
+  tidied(pieces.flat_map(piece => spelled(story, piece, values)).parts('\n'))
+}
+
+pub spec fn offered(story: Story, situation: Situation) -> [Choice] {
+  scene = story.scenes.get(situation.scene) else return []
+  scene.choices.filter(choice => is_true(choice.condition, situation.values))
+}
+
+pub spec fn outcome(story: Story, choice: Choice, from: Situation) -> Situation? {
+  Situation { scene: choice.target, values: try values_after(story, choice.effects, from.values) }
+}
+
+pub spec fn is_shown(wording: Wording, story: Story, situation: Situation) -> Bool {
+  choices = offered(story, situation)
+  story.scenes.get(situation.scene) is some(scene)
+    and wording.text.bytes == text_of(story, scene.text, situation.values)
+    and wording.labels.size == choices.size
+    and every pick, choice in choices {
+      wording.labels[pick].bytes == text_of(story, choice.label, situation.values)
+    }
+}
+
+// The reader is stranded, can't tell what a choice is, or can take a variable past its end.
+pub spec fn has_mistake(story: Story, situation: Situation) -> Bool {
+  scene = story.scenes.get(situation.scene) else return true
+  choices = offered(story, situation)
+  (choices.size == 0 and scene.choices.size > 0) or any choice in choices {
+    outcome(story, choice, situation) is none
+      or (choices.size > 1 and text_of(story, choice.label, situation.values).size == 0)
+  }
+}
