@@ -3,8 +3,8 @@ import ./book { Book, Route }
 import ./costs { Cost }
 import ./explore { Exploration, Limit }
 import ./layout
+import ./meaning
 import ./merge
-import ./play
 import ./shuffle
 import ./story { Story }
 
@@ -12,11 +12,14 @@ pub data Compiled { book: Book, lines: Int, costs: List<Cost>, explored: Explora
 
 pub fn compile(story: Story, limit: Limit, seed: Int) -> Compiled {
   // Any sequence of choices reads the same in the book as in the story, and one that the story
-  // doesn't offer can't be made in the book. Parsing, `play.view` and the layout are only tested.
+  // doesn't offer can't be made in the book.
   claim if succeeds {
     every route: Route {
-      book.wording_after(result.book.passages, 0, route.picks)
-        == play.wording_after(story, play.opening(story), route.picks)
+      meaning.is_seen_after(
+        book.wording_after(result.book.passages, 0, route.picks),
+        story,
+        route.picks,
+      )
     }
   }
 

@@ -2,6 +2,7 @@
 part proofs/explore
 
 import ./book { Book, Passage, Route }
+import ./meaning
 import ./play { Situation, Wording }
 import ./story { Mistake, Story }
 
@@ -25,8 +26,11 @@ pub fn explore(story: Story, limit: Limit) -> Exploration {
   // Any sequence of choices reads the same in the draft as in the story.
   claim if succeeds {
     every route: Route {
-      book.wording_after(result.draft.passages, 0, route.picks)
-        == play.wording_after(story, play.opening(story), route.picks)
+      meaning.is_seen_after(
+        book.wording_after(result.draft.passages, 0, route.picks),
+        story,
+        route.picks,
+      )
     }
   }
 
@@ -55,7 +59,7 @@ pub fn explore(story: Story, limit: Limit) -> Exploration {
 
   proof draft_is_whole(story, found.keys(), passages)
   prove every route: Route {
-    book.wording_after(passages, 0, route.picks) == play.wording_after(story, start, route.picks)
+    meaning.is_seen_after(book.wording_after(passages, 0, route.picks), story, route.picks)
   } by {
     draft_keeps_step(story, found.keys(), passages, route.picks)
   }

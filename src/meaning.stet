@@ -92,3 +92,19 @@ pub spec fn has_mistake(story: Story, situation: Situation) -> Bool {
       or (choices.size > 1 and text_of(story, choice.label, situation.values).size == 0)
   }
 }
+
+// Where a reader is after making these choices, or none if one of them wasn't on offer.
+pub spec fn situation_after(story: Story, picks: [Int]) -> Situation? {
+  pick = picks.last()
+    else return Situation { scene: 0, values: story.variables.map(variable => variable.start) }
+  from = try situation_after(story, picks[..picks.size - 1])
+  outcome(story, try offered(story, from).get(pick), from)
+}
+
+// Whether this is what that reader then sees. She sees nothing if she can't make those choices.
+pub spec fn is_seen_after(seen: Wording?, story: Story, picks: [Int]) -> Bool {
+  match situation_after(story, picks) {
+    some(situation) => seen is some(wording) and is_shown(wording, story, situation)
+    none => seen is none
+  }
+}

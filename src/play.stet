@@ -16,22 +16,6 @@ pub fn opening(story: Story) -> Situation {
   Situation { scene: 0, values: story.variables.map(variable => variable.start) }
 }
 
-// Where a reader is after making these choices, or none if one of them wasn't on offer.
-pub spec fn situation_after(story: Story, start: Situation, picks: [Int]) -> Situation? {
-  pick = picks.last() else return start
-  from = try situation_after(story, start, picks[..picks.size - 1])
-  (try try_view(story, from)).next.get(pick)
-}
-
-// What that reader then sees.
-pub spec fn wording_after(story: Story, start: Situation, picks: [Int]) -> Wording? {
-  (try try_view(story, try situation_after(story, start, picks))).wording
-}
-
-pub fn try_view(story: Story, situation: Situation) -> View? {
-  view(story, situation) catch Mistake(_) { return none }
-}
-
 pub fn view(story: Story, situation: Situation) -> View {
   claim if succeeds { result.next.size == result.wording.labels.size }
   claim fails == meaning.has_mistake(story, situation)

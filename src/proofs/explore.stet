@@ -9,10 +9,13 @@ spec fn are_positions(positions: [Size], wanted: [Situation], situations: [Situa
 // The passage has the situation's wording, and its choices lead where the story's do.
 spec fn shows(story: Story, situations: [Situation], passage: Passage, position: Int) -> Bool {
   situations.get(position) is some(situation)
-    and play.try_view(story, situation) is some(shown)
-    and passage.wording.value == shown.wording
+    and not meaning.has_mistake(story, situation)
+    and meaning.is_shown(passage.wording.value, story, situation)
     and passage.targets.size == passage.wording.labels.size
-    and are_positions(passage.targets, shown.next, situations)
+    and every pick, choice in meaning.offered(story, situation) {
+      passage.targets[pick] < situations.size
+        and meaning.outcome(story, choice, situation) == situations[passage.targets[pick]]
+    }
 }
 
 spec fn all_show(story: Story, situations: [Situation], passages: [Passage]) -> Bool {
@@ -54,13 +57,14 @@ proof fn draft_keeps_step(
   picks: [Int],
 ) {
   require 0 < passages.size == situations.size and all_show(story, situations, passages)
+  require meaning.situation_after(story, []) == situations[0]
   claim match book.position_after(passages, 0, picks) {
-    some(position) => position < situations.size
-      and play.situation_after(story, situations[0], picks) == situations[position]
-    none => play.situation_after(story, situations[0], picks) is none
+    some(position) =>
+      position < situations.size and meaning.situation_after(story, picks) == situations[position]
+    none => meaning.situation_after(story, picks) is none
   }
 
-  claim book.wording_after(passages, 0, picks) == play.wording_after(story, situations[0], picks)
+  claim meaning.is_seen_after(book.wording_after(passages, 0, picks), story, picks)
 
   if picks.size > 0 {
     draft_keeps_step(story, situations, passages, picks[..picks.size - 1])
