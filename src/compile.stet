@@ -1,7 +1,7 @@
 // From a story to its book. The claims here, and those on Book, are the promises of SPEC.md.
 import ./book { Book, Route }
 import ./costs { Cost }
-import ./explore { Exploration, Limit }
+import ./explore { Exploration, Limit, Stuck, TooManySituations }
 import ./layout
 import ./meaning
 import ./merge
@@ -25,6 +25,15 @@ pub fn compile(story: Story, limit: Limit, seed: Int) -> Compiled {
 
   // No paper is spent on two passages that read alike from there on.
   claim if succeeds { book.are_distinct(result.book.passages) }
+
+  // A story gets a book unless a reader could meet a mistake or it's over the limit, and a refusal
+  // gives a true reason.
+  claim succeeds == (meaning.is_sound(story) and meaning.is_within(story, limit))
+  claim if fails Stuck(_) { not meaning.is_sound(story) }
+  claim if fails TooManySituations(_) { not meaning.is_within(story, limit) }
+
+  // The book is never longer than the limit.
+  claim if succeeds { result.book.passages.size <= limit }
 
   explored = explore.explore(story, limit)
   merged = merge.merge(explored.draft)

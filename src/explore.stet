@@ -1,8 +1,8 @@
 // Follows every choice of a story, and makes a draft that has a passage for each situation.
-part proofs/explore
+part proofs/explore, proofs/refusals
 
 import ./book { Book, Passage, Route }
-import ./meaning
+import ./meaning { can_reach }
 import ./play { Situation, Wording }
 import ./story { Mistake, Story }
 
@@ -19,6 +19,9 @@ pub data Stuck { mistake: Mistake, steps: List<Step> }
 pub data Step { scene: Text, label: Text }
 
 pub fn explore(story: Story, limit: Limit) -> Exploration {
+  claim succeeds == (meaning.is_sound(story) and meaning.is_within(story, limit))
+  claim if fails Stuck(_) { not meaning.is_sound(story) }
+  claim if fails TooManySituations(_) { not meaning.is_within(story, limit) }
   claim if succeeds {
     result.draft.passages.size == result.situations.size <= limit
   }
@@ -37,7 +40,9 @@ pub fn explore(story: Story, limit: Limit) -> Exploration {
   var found = Set<Situation>(), wordings = Set<Frozen<Wording>>(), passages = List<Passage>()
   start = play.opening(story)
   found.add(start)
+  proof route_reaches(story, Route { picks: [] })
   while passages.size < found.size {
+    invariant every situation in found.keys() { can_reach(story, situation) }
     invariant passages.size <= found.size <= limit and found.keys().get(0) == start
 
     // Each passage so far shows its own situation, which is why the draft reads as the story does.
@@ -49,7 +54,12 @@ pub fn explore(story: Story, limit: Limit) -> Exploration {
       fail Stuck { mistake, steps: steps_to(passages.size, story, found, passages) }
     }
 
+    prove every pick, next in shown.next { can_reach(story, next) } by {
+      outcome_is_reached(story, known[passages.size], pick, next)
+    }
+
     targets = positions_in(edit found, shown.next)
+    proof is_over(story, found, limit)
     if found.size > limit { fail too_many(story, found, limit) }
     passage = Passage { wording: share(edit wordings, shown.wording), targets }
     proof one_more_shows(story, known, found.keys(), passages, passage)
@@ -57,6 +67,7 @@ pub fn explore(story: Story, limit: Limit) -> Exploration {
     passages.push(passage)
   }
 
+  proof none_is_missed(story, found.keys(), passages, limit)
   proof draft_is_whole(story, found.keys(), passages)
   prove every route: Route {
     meaning.is_seen_after(book.wording_after(passages, 0, route.picks), story, route.picks)

@@ -1,6 +1,7 @@
 // What a story means: what its reader sees in each situation, and where each choice leads. This is
 // the "original story" that a book has to agree with. It's only for claims, and calls none of the
 // program's code, so that a slip there can't change both sides of one.
+import ./book { Route }
 import ./play { Situation, Wording }
 import ./story { Branch, Choice, Condition, Effect, Piece, Scene, Story, Value }
 
@@ -106,5 +107,26 @@ pub spec fn is_seen_after(seen: Wording?, story: Story, picks: [Int]) -> Bool {
   match situation_after(story, picks) {
     some(situation) => seen is some(wording) and is_shown(wording, story, situation)
     none => seen is none
+  }
+}
+
+pub spec fn can_reach(story: Story, situation: Situation) -> Bool {
+  any route: Route { situation_after(story, route.picks) == situation }
+}
+
+pub spec fn is_sound(story: Story) -> Bool {
+  every situation: Situation {
+    if can_reach(story, situation) { not has_mistake(story, situation) }
+  }
+}
+
+// Readers can reach no more than `limit` different situations.
+pub spec fn is_within(story: Story, limit: Int) -> Bool {
+  any listed: List<Situation> { listed.size <= limit and lists_all(story, listed) }
+}
+
+pub spec fn lists_all(story: Story, listed: [Situation]) -> Bool {
+  every situation: Situation {
+    if can_reach(story, situation) { listed.has(situation) }
   }
 }

@@ -12,6 +12,7 @@ pub data Merged { book: Book, moved_to: List<Size> }
 
 pub fn merge(draft: Book) -> Merged {
   claim result.moved_to.get(0) == 0
+  claim result.book.passages.size <= draft.passages.size
   claim renumber.reads_the_same(draft.passages, result.book.passages, result.moved_to)
 
   // Two passages merge if they read alike from there on, and only then.
@@ -135,7 +136,7 @@ fn split_by_each(edit alike: Partition, sources: Map<Size, List<Size>>) {
 // Numbers the groups in the order of their first members, and lists those members.
 fn number_groups(group_of: [Size]) -> (List<Size>, List<Size>) {
   proved require group_of.size > 0
-  claim is_numbering(group_of.size, result.0, result.1)
+  claim is_numbering(group_of.size, result.0, result.1) and result.1.size <= group_of.size
   claim every a in 0..group_of.size {
     every b in 0..group_of.size { (result.0[a] == result.0[b]) == (group_of[a] == group_of[b]) }
   }
