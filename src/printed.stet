@@ -1,0 +1,40 @@
+// The bytes that a passage has to be printed as. Each number is worked out here, apart from the
+// code, so that a choice is proved to name the heading of the passage that it leads to. `margin`,
+// `wrapped_paragraph` and `dotted_label` are shared with the code, and are only tested.
+part of layout
+
+pub spec fn printed_passage(passage: Passage, position: Size, style: Style) -> [u8] {
+  heading = "— {position + 1} —"
+  ending = if passage.targets.size == 0 { margin("THE END", style).bytes + "THE END\n" } else { [] }
+  margin(heading, style).bytes
+    + heading.bytes
+    + "\n\n"
+    + printed_prose(passage.wording.text, style)
+    + printed_choices(passage, passage.wording.labels.size, style)
+    + ending
+    + "\n\n"
+}
+
+spec fn printed_prose(prose: Str, style: Style) -> [u8] {
+  prose.lines().flat_map(paragraph => match style {
+    :wrapped => "{wrapped_paragraph(paragraph)}\n\n".bytes
+    :unwrapped => "{paragraph}\n\n".bytes
+  })
+}
+
+spec fn printed_choices(passage: Passage, count: Int, style: Style) -> [u8] {
+  decreases count
+
+  label = passage.wording.labels.get(count - 1) else return []
+  target = passage.targets.get(count - 1) else return []
+  printed_choices(passage, count - 1, style) + printed_choice(label, target, style) + "\n"
+}
+
+spec fn printed_choice(label: Str, target: Size, style: Style) -> [u8] {
+  digits = signed_decimal(target + 1)
+  if label.size == 0 { return "Turn to " + digits + "." }
+  match style {
+    :wrapped => dotted_label(label, 8 + digits.size).bytes + " turn to " + digits
+    :unwrapped => label.bytes + "\tturn to " + digits
+  }
+}
