@@ -2,7 +2,7 @@
 part proofs/explore, proofs/refusals
 
 import ./book { Book, Passage, Route }
-import ./meaning { can_reach }
+import ./meaning { Listing, can_reach }
 import ./play { Situation, Wording }
 import ./story { Mistake, Story }
 

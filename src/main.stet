@@ -54,9 +54,30 @@ fn main() -> u8 {
 }
 
 fn run(options: Options) {
+  // Standard output gets just the book that was compiled with the given limit and seed.
+  claim if succeeds and options.out is none {
+    any compile.compile(story, limit, seed) returned made {
+      limit == options.limit
+        and seed == options.seed
+        and io.printed() == layout.printed_book(
+          story.title,
+          made.book.passages,
+          if options.no_wrap { :unwrapped } else { :wrapped },
+        )
+    }
+  }
+
+  // A story that's refused doesn't get part of a book.
+  claim before io.save_or_print(_, _) { compile.compile returned _ }
+
   tale = stories.parse(read_story(options))
   compiled = compile.compile(tale, options.limit, options.seed)
-  write_book(tale.title, compiled.book, options)
+  write_book(
+    tale.title,
+    compiled.book,
+    if options.no_wrap { :unwrapped } else { :wrapped },
+    options,
+  )
   for warning in warnings.find(tale, compiled.explored) {
     io.print_error("warning: {report.mistake_text(options.story.path().display(), warning)}")
   }
@@ -68,8 +89,11 @@ fn read_story(options: Options) -> List<u8> {
   io.read(options.story.path()) catch e { fail Failure { exit_code: bad_command, message: "{e}" } }
 }
 
-fn write_book(title: Text?, finished: Book, options: Options) {
-  style: layout.Style = if options.no_wrap { :unwrapped } else { :wrapped }
+fn write_book(title: Text?, finished: Book, style: layout.Style, options: Options) {
+  claim if succeeds and options.out is none {
+    io.printed() == layout.printed_book(title, finished.passages, style)
+  }
+
   {
     if options.out is some(out) and io.is_same_file(out.path(), options.story.path()) {
       fail Failure { exit_code: bad_command, message: "the book would overwrite the story" }

@@ -122,8 +122,12 @@ pub spec fn is_sound(story: Story) -> Bool {
 
 // Readers can reach no more than `limit` different situations.
 pub spec fn is_within(story: Story, limit: Int) -> Bool {
-  any listed: List<Situation> { listed.size <= limit and lists_all(story, listed) }
+  any listing: Listing {
+    listing.situations.size <= limit and lists_all(story, listing.situations)
+  }
 }
+
+pub spec data Listing { situations: List<Situation> }
 
 pub spec fn lists_all(story: Story, listed: [Situation]) -> Bool {
   every situation: Situation {

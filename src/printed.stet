@@ -1,7 +1,15 @@
-// The bytes that a passage has to be printed as. Each number is worked out here, apart from the
+// The bytes that a book has to be printed as. Each number is worked out here, apart from the
 // code, so that a choice is proved to name the heading of the passage that it leads to. `margin`,
-// `wrapped_paragraph` and `dotted_label` are shared with the code, and are only tested.
+// `title_text`, `wrapped_paragraph` and `dotted_label` are shared with the code, and are only
+// tested.
 part of layout
+
+// Every passage comes once, in order. `passage_text` is proved to give `printed_passage`.
+pub spec fn printed_book(title: Text?, passages: [Passage], style: Style) -> [u8] {
+  front = if title is some(text) { title_text(text, style).bytes } else { [] }
+  front + range_list(0, passages.size)
+    .flat_map(position => passage_text(passages[position], position, style).bytes)
+}
 
 pub spec fn printed_passage(passage: Passage, position: Size, style: Style) -> [u8] {
   heading = "— {position + 1} —"

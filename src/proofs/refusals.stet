@@ -23,15 +23,15 @@ proof fn is_over(story: Story, found: Set<Situation>, limit: Int) {
   require every situation in found.keys() { can_reach(story, situation) }
   claim if found.size > limit { not meaning.is_within(story, limit) }
 
-  prove every listed: List<Situation> {
-    if meaning.lists_all(story, listed) { found.size <= listed.size }
+  prove every listing: Listing {
+    if meaning.lists_all(story, listing.situations) { found.size <= listing.situations.size }
   } by {
-    pigeonhole(found.keys(), situation => situation, listed)
+    pigeonhole(found.keys(), situation => situation, listing.situations)
   }
 }
 
-proof fn is_under(story: Story, listed: List<Situation>, limit: Int) {
-  require listed.size <= limit and meaning.lists_all(story, listed)
+proof fn is_under(story: Story, listing: Listing, limit: Int) {
+  require listing.situations.size <= limit and meaning.lists_all(story, listing.situations)
   claim meaning.is_within(story, limit)
 }
 
@@ -54,5 +54,5 @@ proof fn none_is_missed(
   }
 
   // Naming the list saves the prover a long search for it.
-  is_under(story, situations, limit)
+  is_under(story, Listing { situations }, limit)
 }
