@@ -17,7 +17,9 @@
 ## Other rules
 - The limit counts situations before they're merged.
 - Passages read alike only if their choices are in the same order. Different scenes can merge.
-- Spare spaces and empty paragraphs are dropped, and each line is put in Unicode's normal form C.
+- Spare spaces and empty paragraphs are dropped, and names and text are put in Unicode's normal
+  form C, even where a tag comes between a letter and its accent. A no-break space inside a line
+  counts as a letter.
 - A name is made of letters in any alphabet, digits, `_` and `-`, and its case matters. A variable
   can't be called `if`, `else`, `end` or `not`, and a value can't be called `not` or `at`.
 - "A few values" is taken to mean 256 at most. Values that are numbers have to be in rising order.

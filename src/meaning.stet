@@ -1,6 +1,7 @@
 // What a story means: what its reader sees in each situation, and where each choice leads. This is
 // the "original story" that a book has to agree with. It's only for claims, and calls none of the
 // program's code, so that a slip there can't change both sides of one.
+import unicode
 import ./book { Route }
 import ./play { Situation, Wording }
 import ./story { Branch, Choice, Condition, Effect, Piece, Scene, Story, Value }
@@ -62,7 +63,7 @@ pub spec fn joined(a: [u8], gap: u8, b: [u8]) -> [u8] {
 }
 
 pub spec fn text_of(story: Story, pieces: [Piece], values: [Value]) -> [u8] {
-  tidied(pieces.flat_map(piece => spelled(story, piece, values)).parts('\n'))
+  unicode.nfc_spec(tidied(pieces.flat_map(piece => spelled(story, piece, values)).parts('\n')))
 }
 
 pub spec fn offered(story: Story, situation: Situation) -> [Choice] {

@@ -26,3 +26,9 @@ test "different scenes merge if they read alike" {
   expect merged_texts("== a\nRoad\n* Walk -> b\n* Run -> c\n== b\nAt home\n== c\nAt\n  home")
     == ["Start", "Road", "At home"]
 }
+
+test "a letter whose accent comes after a tag reads like the accented letter" {
+  accented = each("ile\{if kind or not kind}\u{323}\{end}", "ile\\\u{323}")
+  expect merged_texts("== a\nRoad\n* Walk -> b\n* Run -> c\n== b\n{accented}\n== c\nil\u{1eb9}")
+    == ["Start", "Road", "il\u{1eb9}"]
+}

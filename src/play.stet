@@ -1,4 +1,5 @@
 // Works out what a reader sees in one situation, and where each choice leads.
+import unicode
 import ./meaning
 import ./story { Choice, Effect, Mistake, Piece, Story, Value }
 
@@ -96,7 +97,9 @@ fn render(story: Story, pieces: [Piece], values: [Value]) -> Text {
 
   var text = ""
   add_pieces(edit text, story, pieces, values)
-  tidy(text)
+
+  // Each piece is in normal form already, but one may begin with an accent for the one before it.
+  unicode.nfc(tidy(text))
 }
 
 fn add_pieces(edit text: Text, story: Story, pieces: [Piece], values: [Value]) {
@@ -125,6 +128,7 @@ fn tidy(text: Str) -> Text {
   claim result.bytes == meaning.tidied(text.bytes.parts('\n'))
 
   var tidied = ""
+  tidied.reserve(text.size)
   spec paragraphs = text.bytes.parts('\n')
   for paragraph in text.split('\n') {
     spec done = paragraphs.size - _rest.remaining().size
