@@ -31,8 +31,10 @@
 - A story is refused if its prose has a control character, a `->`, or a line that's a whole
   instruction, such as `set wet to yes`. Only one mistake is reported in a run.
 - These get a warning, and the book is still made: a scene that can't be reached or a choice that's
-  never on offer (both are left out), a situation with no way to an ending, and a "turn to 12" that
-  the writer typed, which is printed as it stands and isn't covered by rule 3.
+  never on offer (both are left out), a situation with no way to an ending, and a number of the
+  writer's own that could mislead a reader: a "turn to 12" or "turn to page 12", even one that tags
+  put together, or a paragraph such as "— 12 —". That's printed as it stands, and isn't covered by
+  rule 3.
 - Among copies that differ only by one variable, it's charged for all but the longest. Of variables
   that always change together, the one that's declared first is charged.
 - Pages are counted in the wrapped layout, even with `--no-wrap`.

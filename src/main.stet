@@ -78,7 +78,7 @@ fn run(options: Options) {
     if options.no_wrap { :unwrapped } else { :wrapped },
     options,
   )
-  for warning in warnings.find(tale, compiled.explored) {
+  for warning in warnings.find(tale, compiled.explored, compiled.book) {
     io.print_error("warning: {report.mistake_text(options.story.path().display(), warning)}")
   }
 

@@ -1,8 +1,10 @@
+import ./compile
 import ./parse/stories
 
 fn warnings_for(source: Str) -> List<Text> {
   tale = stories.parse("variable x: no, yes\n{source}")
-  find(tale, explore.explore(tale, 100)).map(warning => "{warning.line}: {warning.message}")
+  made = compile.compile(tale, 100, 1)
+  find(tale, made.explored, made.book).map(warning => "{warning.line}: {warning.message}")
 }
 
 test "a loop with a way out is fine" {
@@ -23,4 +25,24 @@ test "a number that the writer typed is pointed out" {
   expect warnings_for("== a\nOr not.\{if not x}Turn to\n12.\{end}\n* Go (turn to 3) -> b\n== b")
     == ["2: {own_number}", "5: {own_number}"]
   expect warnings_for("== a\nYou turn to her, and then return to 12 Broad Street.") == []
+}
+
+test "so is one that's put together as the story is played, or worded another way" {
+  words = each(
+    `Turn to {n}.`,
+    `{if not x}Turn to{else}Look at{end} 12.`,
+    `{if x}Run and t{else}T{end}urn to 12.`,
+    `"Turn to 12," she says.`,
+    "Or—turn to page 12.",
+    "Turn to passage 12.",
+  )
+
+  later = "* Hide -> b\nonly if x\n* Go -> b\n* {words} -> b\n== b"
+  expect warnings_for("variable n: 7, 8\n== a\n{words}\n{later}")
+    == ["3: {own_number}", "5: this choice is never on offer", "8: {own_number}"]
+}
+
+test "a paragraph that could be taken for a passage's heading is pointed out" {
+  expect warnings_for("== a\nPart one ends.\n\n— 2 —\n\nPart two begins.") == ["2: {own_heading}"]
+  expect warnings_for("== a\nShe counts — 2 — and stops.\n\n— So —") == []
 }
