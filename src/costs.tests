@@ -1,4 +1,6 @@
 import ./compile
+import ./merge
+import ./model/writer
 import ./parse/stories
 
 // Each variable's passages and lines, in a story that has the variables a and b.
@@ -40,4 +42,27 @@ test "a variable is charged until it has been passed on to another" {
   expect costs_in(
     fork("one", ["a"], "two") + "== two\nTwo\n-> last\nset b to yes if a\n== last\n\{b}"
   ) == ["a 1 7", "b 1 7"]
+}
+
+// These hold whatever rule shares the cost out, so they can catch a mistake that the model repeats.
+test "a copied scene is always charged for, and never to a variable that doesn't change" {
+  for model in writer.sound_tales(300) {
+    tale = stories.parse(model.source())
+    made = compile.compile(tale, 1000, 1)
+    situations = made.explored.situations
+    passage_of = merge.merge(made.explored.draft).moved_to
+    copies = Set.of(List.filled_by(situations.size, at => (situations[at].scene, passage_of[at])))
+    has_copies = copies.size > Set.of(situations.map(situation => situation.scene)).size
+    expect made.costs.any(cost => cost.lines > 0) == has_copies
+    for at, variable in tale.variables {
+      if situations.all(situation => situation.values[at] == variable.start) {
+        expect made.costs.has(Cost {
+          variable: variable.name,
+          passages: 0,
+          lines: 0,
+          worst_scene: none,
+        })
+      }
+    }
+  }
 }

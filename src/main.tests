@@ -1,5 +1,6 @@
 // These tests run the real main on a simulated machine.
 import server/scenarios { CommandResult, check_all_or_nothing, read_file, run_command, write_file }
+import ./model/accounts
 import ./model/reader
 import ./model/tales { Tale }
 import ./model/writer
@@ -239,4 +240,33 @@ test "a story with a mistake gets no book, and a shortest way to the mistake" wi
   )
 
   expect long_ways > 10
+}
+
+fn pages(lines: Int) -> Text { (F64(lines) / 40.0).to_fixed(1) }
+
+test "the report agrees with what a model counts in the printed book" with scenarios {
+  set_time_limit(120s)
+  var with_two_charged = 0
+  with_story("", () => {
+    for index, tale in writer.sound_tales(1000) {
+      write_file("story", tale.source())
+      printed = run_command("story --seed {index}")
+      edition = reader.read_edition(printed.stdout, tale.title, is_wrapped: true)
+      charges = accounts.charges(tale, edition, edition.read_beside(tale))
+      told = printed.stderr.lines().filter(line => not line.starts_with("warning: "))
+
+      passages = edition.entries.size.with_noun("passage", "passages")
+      lines = edition.entries.values().sum(entry => entry.lines)
+      expect told[0].ends_with(", {passages}, about {pages(lines)} pages.")
+      expected_rows = charges.sorted_by(charge => -charge.lines).map(charge => {
+        "{charge.variable} {pages(charge.lines)} {charge.passages} {charge.worst_scene else "-"}"
+      })
+
+      expect told[3..].map(row => row.words().list().join(" ")) == expected_rows
+      expect run_command("story --no-wrap").stderr == printed.stderr
+      if charges.count(charge => charge.lines > 0) > 1 { with_two_charged += 1 }
+    }
+  })
+
+  expect with_two_charged > 75
 }

@@ -1,0 +1,110 @@
+// Works out what each variable costs from a printed book, by comparing every pair of states. The
+// rules are those in README.md and NOTES.md.
+import ./reader { Edition }
+import ./tales { Check, Part, Scene, State, Tale }
+
+pub data Charge { variable: Text, passages: Int, lines: Int, worst_scene: Text? }
+
+// `found_at` has the number of each state's passage.
+pub fn charges(tale: Tale, edition: Edition, found_at: Map<State, Int>) -> List<Charge> {
+  List.filled_by(tale.variables.size, variable => charge(tale, variable, edition, found_at))
+}
+
+// Each passage starts in a pile of its own, and copies that differ only by the variable are piled
+// together. It's charged for all but the longest in each pile.
+fn charge(tale: Tale, variable: Int, edition: Edition, found_at: Map<State, Int>) -> Charge {
+  var piles = edition.entries.keys().map(number => List.filled(1, number))
+  var by_scene = List.filled(tale.scenes.size, 0)
+  for scene in 0..tale.scenes.size {
+    copies = found_at.filter((state, _) => state.scene == scene)
+    needed = needed_variables(tale, scene, copies)
+    for (a, b) in confused(copies, needed.filter(other => other != variable)) {
+      touched = piles.filter(pile => pile.has(a) or pile.has(b))
+      piles.retain(pile => not touched.has(pile))
+      piles.push(touched.flat_map(pile => pile))
+      by_scene[scene] += touched.size - 1
+    }
+  }
+
+  lengths = piles.map(pile => pile.map(number => edition.entries[number].lines).sorted())
+  worst = by_scene.find_where(count => count > 0 and by_scene.all(other => other <= count))
+  Charge {
+    variable: tale.variables[variable].name,
+    passages: edition.entries.size - piles.size,
+    lines: lengths.sum(pile => pile[..pile.size - 1].sum()),
+    worst_scene: worst.map(scene => "s{scene}"),
+  }
+}
+
+// The pairs of different passages that these variables don't tell apart.
+fn confused(copies: Map<State, Int>, known: [Int]) -> Set<(Int, Int)> {
+  var pairs = Set<(Int, Int)>()
+  for first, a in copies {
+    for second, b in copies {
+      if a < b and known.all(at => first.values[at] == second.values[at]) { pairs.add((a, b)) }
+    }
+  }
+
+  pairs
+}
+
+// Those that may still be read, less any that the others make needless, starting from the last.
+fn needed_variables(tale: Tale, scene: Int, copies: Map<State, Int>) -> List<Int> {
+  var needed = List<Int>()
+  for variable in 0..tale.variables.size {
+    if may_be_read(tale, scene, variable) { needed.push(variable) }
+  }
+
+  for variable in needed.reversed() {
+    others = needed.filter(other => other != variable)
+    if confused(copies, others).is_empty() { needed = others }
+  }
+
+  needed
+}
+
+fn may_be_read(tale: Tale, start: Int, variable: Int) -> Bool {
+  var seen = Set<Int>(), waiting: List<Int> = [start]
+  while waiting.pop() is some(scene) {
+    if not seen.add(scene) { continue }
+    for choice in tale.scenes[scene].choices {
+      certain = choice.actions.filter(action => action.check is none and action.verb is :set(_))
+      if certain.all(action => action.variable != variable) { waiting.push(choice.target) }
+    }
+  }
+
+  seen.any(scene => read_in_scene(tale.scenes[scene]).has(variable))
+}
+
+fn read_in_scene(scene: Scene) -> List<Int> {
+  read_in_parts(scene.text) + scene.choices.flat_map(choice => {
+    read_in_parts(choice.label)
+      + read_in_check(choice.gate)
+      + choice.actions.flat_map(action => read_in_check(action.check))
+  })
+}
+
+fn read_in_parts(parts: [Part]) -> List<Int> {
+  var found = List<Int>()
+  for part in parts {
+    match part {
+      :phrase(_) => {}
+      :value(variable) => found.push(variable)
+      :fork(arms, otherwise) => {
+        for arm in arms { found += read_in_check(arm.check) + read_in_parts(arm.parts) }
+        found += read_in_parts(otherwise)
+      }
+    }
+  }
+
+  found
+}
+
+fn read_in_check(check: Check?) -> List<Int> {
+  match check {
+    none => []
+    some(:flag(variable)) | some(:compare(variable, _, _)) => [variable]
+    some(:negated(inner)) => read_in_check(inner)
+    some(:both(a, b)) | some(:either(a, b)) => read_in_check(a) + read_in_check(b)
+  }
+}
