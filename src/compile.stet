@@ -35,6 +35,8 @@ pub fn compile(story: Story, limit: Limit, seed: Int) -> Compiled {
   // The book is never longer than the limit.
   claim if succeeds { result.book.passages.size <= limit }
 
+  claim if succeeds { costs.is_ranking(result.costs, story, result.lines) }
+
   explored = explore.explore(story, limit)
   merged = merge.merge(explored.draft)
   lines = merged.book.passages.map(layout.line_count)

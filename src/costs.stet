@@ -15,8 +15,10 @@ pub fn variable_costs(
   tale: Story,
   situations: [Situation],
   passage_of: [Size],
-  lines: [Int],
+  lines: [Size],
 ) -> List<Cost> {
+  claim is_ranking(result, tale, lines.sum())
+
   var scenes = copies_by_scene(tale, situations, passage_of)
   for edit copies in scenes { copies.drop_needless_variables() }
   var costs =
@@ -25,10 +27,28 @@ pub fn variable_costs(
   costs
 }
 
+// Every variable is listed, the dearest first, and none costs less than nothing or more than the
+// book.
+pub spec fn is_ranking(costs: [Cost], tale: Story, book_lines: Int) -> Bool {
+  costs.size == tale.variables.size
+    and (every variable in tale.variables {
+      any cost in costs { cost.variable == variable.name }
+    })
+    and (every at in 1..costs.size { costs[at - 1].lines >= costs[at].lines })
+    and every cost in costs { 0 <= cost.lines <= book_lines }
+}
+
 // Copies that differ only by the variable form a set, and it's charged for all but the longest.
-fn cost_of(tale: Story, variable: Size, scenes: [Copies], lines: [Int]) -> Cost {
+fn cost_of(tale: Story, variable: Size, scenes: [Copies], lines: [Size]) -> Cost {
+  claim tale.variables.get(variable)?.name == result.variable
+  claim 0 <= result.lines <= lines.sum()
+  claim result.passages >= 0 and (result.worst_scene is none) == (result.passages == 0)
+
   var sets = UnionFind(), passages = 0, most = 0, worst_scene: Text? = none
   for scene, copies in scenes {
+    invariant 0 <= most <= passages and (most == 0) == (passages == 0)
+    invariant (worst_scene is none) == (most == 0)
+
     if not copies.deciding.has(variable) { continue }
     joined = copies.join_across(variable, edit sets)
     passages += joined
@@ -37,6 +57,9 @@ fn cost_of(tale: Story, variable: Size, scenes: [Copies], lines: [Int]) -> Cost 
 
   var longest = List.filled(lines.size, 0)
   for passage, root in sets.labels(lines.size) {
+    invariant longest.size == lines.size and every length in longest { length >= 0 }
+    invariant 0 <= longest.sum() <= lines[..passage].sum()
+
     longest[root] = max(longest[root], lines[passage])
   }
 

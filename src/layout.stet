@@ -47,7 +47,7 @@ fn add_choices(edit text: Text, passage: Passage, style: Style) {
   }
 }
 
-pub fn line_count(passage: Passage) -> Int { passage_text(passage, 0, :wrapped).count("\n") }
+pub fn line_count(passage: Passage) -> Size { passage_text(passage, 0, :wrapped).count("\n") }
 
 fn number(position: Size) -> Int { position + 1 }
 
