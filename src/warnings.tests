@@ -1,4 +1,6 @@
 import ./compile
+import ./model/tales { State, Tale }
+import ./model/writer
 import ./parse/stories
 
 fn warnings_for(source: Str) -> List<Text> {
@@ -45,4 +47,49 @@ test "so is one that's put together as the story is played, or worded another wa
 test "a paragraph that could be taken for a passage's heading is pointed out" {
   expect warnings_for("== a\nPart one ends.\n\n— 2 —\n\nPart two begins.") == ["2: {own_heading}"]
   expect warnings_for("== a\nShe counts — 2 — and stops.\n\n— So —") == []
+}
+
+fn can_end(model: Tale, start: State) -> Bool {
+  var seen = Set<State>(), waiting: List<State> = [start]
+  while waiting.pop() is some(state) {
+    if not seen.add(state) { continue }
+    turn = model.play(state) else panic("the story is sound")
+    if turn.next.is_empty() { return true }
+    waiting.extend(turn.next)
+  }
+
+  false
+}
+
+fn model_warnings(model: Tale) -> List<Text> {
+  reached = model.distances().keys()
+  var messages = List<Text>()
+  for number, scene in model.scenes {
+    there = reached.filter(state => state.scene == number)
+    if there.is_empty() {
+      messages.push("no reader can reach 's{number}'")
+      continue
+    }
+
+    if not there.all(state => can_end(model, state)) {
+      messages.push("a reader can be left in 's{number}' with no way to an ending")
+    }
+
+    for choice in scene.choices {
+      if there.all(state => not model.allows(choice.gate, state.values)) {
+        messages.push("this choice is never on offer")
+      }
+    }
+  }
+
+  messages
+}
+
+test "random stories get just the warnings that a plain model gives" {
+  for model in writer.sound_tales(300) {
+    tale = stories.parse(model.source())
+    made = compile.compile(tale, 1000, 1)
+    expect find(tale, made.explored, made.book).map(warning => warning.message)
+      == model_warnings(model)
+  }
 }

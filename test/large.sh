@@ -24,9 +24,21 @@ variable c: $values
   set b to 0 if a is not 99
   raise a if a is not 99
 STORY
-"$PROGRAM" clock -o book 2> report
+"$PROGRAM" clock --seed 7 -o book 2> report
 grep -q '1,000,000 situations, 1,000,000 passages' report
 test "$(grep -c '^Turn to' book)" = 1000000
+
+# Following the printed numbers from 1 visits every passage, and gets to midnight last.
+awk '
+  $1 == "—" { here = $2 + 0 }
+  $1 == "Midnight." { midnight = here }
+  $1 == "Turn" { leads_to[here] = $3 + 0 }
+  END {
+    at = 1
+    for (read = 1; at != midnight && read <= 1000000; read++) at = leads_to[at]
+    exit !(midnight && read == 1000000)
+  }
+' book
 
 # A row of forks that each set a flag, and an ending that reads only the first flag.
 forks() {
