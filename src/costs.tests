@@ -44,6 +44,12 @@ test "a variable is charged until it has been passed on to another" {
   ) == ["a 1 7", "b 1 7"]
 }
 
+test "raising a variable doesn't forget what it was, as setting it does" {
+  first = "variable n: 0, 1, 2\n== one\n* No -> two\n* Yes -> two\nraise n\n"
+  expect costs_in(first + "== two\nTwo\n-> last\nraise n\n== last\n\{n}")
+    == ["n 2 14", "a 0 0", "b 0 0"]
+}
+
 // These hold whatever rule shares the cost out, so they can catch a mistake that the model repeats.
 test "a copied scene is always charged for, and never to a variable that doesn't change" {
   for model in writer.sound_tales(300) {
