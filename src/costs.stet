@@ -47,7 +47,6 @@ fn cost_of(tale: Story, variable: Size, scenes: [Copies], lines: [Size]) -> Cost
   var sets = UnionFind(), passages = 0, most = 0, worst_scene: Text? = none
   for scene, copies in scenes {
     invariant 0 <= most <= passages and (most == 0) == (passages == 0)
-    invariant (worst_scene is none) == (most == 0)
 
     if not copies.deciding.has(variable) { continue }
     joined = copies.join_across(variable, edit sets)

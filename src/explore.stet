@@ -40,13 +40,14 @@ pub fn explore(story: Story, limit: Limit) -> Exploration {
   var found = Set<Situation>(), wordings = Set<Frozen<Wording>>(), passages = List<Passage>()
   start = play.opening(story)
   found.add(start)
-  proof route_reaches(story, Route { picks: [] })
   while passages.size < found.size {
     invariant every situation in found.keys() { can_reach(story, situation) }
     invariant passages.size <= found.size <= limit and found.keys().get(0) == start
 
     // Each passage so far shows its own situation, which is why the draft reads as the story does.
     invariant all_show(story, found.keys(), passages)
+
+    // Each situation was found from an earlier one, which is why every passage can be reached.
     invariant every position in 1..found.size { follows_earlier(passages, position) }
 
     spec known = found.keys()

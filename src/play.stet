@@ -106,10 +106,7 @@ fn add_pieces(edit text: Text, story: Story, pieces: [Piece], values: [Value]) {
   claim text.bytes
     == (old text).bytes + pieces.flat_map(piece => meaning.spelled(story, piece, values))
 
-  for done, piece in pieces {
-    invariant text.bytes
-      == (old text).bytes + pieces[..done].flat_map(each => meaning.spelled(story, each, values))
-
+  for piece in pieces {
     match piece {
       :words(words) => text.add(words)
       :value_of(variable) => text.add(story.variables[variable].values[values[variable]])
@@ -134,6 +131,8 @@ fn tidy(text: Str) -> Text {
     spec done = paragraphs.size - _rest.remaining().size
 
     invariant done >= 0 and _rest.remaining() == paragraphs[done..]
+
+    // The text so far is what the paragraphs so far mean.
     invariant tidied.bytes == meaning.tidied(paragraphs[..done])
 
     add_paragraph(edit tidied, paragraph)

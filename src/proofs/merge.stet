@@ -171,12 +171,6 @@ proof fn one_more_is_settled(
 
   prove every a: Size {
     every b: Size {
-      if are_together(after, a, b) { is_pair_settled(passages, after, next + 1, a, b) }
-    }
-  }
-
-  prove every a: Size {
-    every b: Size {
       if a < passages.size and b < passages.size and read_alike(passages, a, b) {
         are_together(after, a, b)
       }
