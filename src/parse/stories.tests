@@ -48,6 +48,11 @@ test "it doesn't matter how an editor encodes lines, indents and accents" {
   expect parse("== ile\u{323}\n-> il\u{1eb9}").scenes[0].choices[0].target == 0
 }
 
+test "a comment ends at a soft return, and doesn't hide the choice below it" {
+  tale = parse("== a\n* Go -> b\n// She may wait.\u{2028}* Stay -> a\n== b")
+  expect tale.scenes[0].choices.size == 2
+}
+
 test "a mistake in the file as a whole" {
   expect complaint("") == "1: the story has no scenes"
   expect complaint(['\n', 0xff]) == "2: this line isn't UTF-8"
