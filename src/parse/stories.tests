@@ -1,3 +1,4 @@
+import /src/model/writer
 import /src/play { Situation, View, Wording }
 
 const sample = """
@@ -51,6 +52,21 @@ test "it doesn't matter how an editor encodes lines, indents and accents" {
 test "a comment ends at a soft return, and doesn't hide the choice below it" {
   tale = parse("== a\n* Go -> b\n// She may wait.\u{2028}* Stay -> a\n== b")
   expect tale.scenes[0].choices.size == 2
+}
+
+// These are all the ways that Unicode has to force a new line.
+test "a story is the same however its lines end, even if they don't all end alike" {
+  ending = each("\n", "\r\n", "\r", "\u{b}", "\u{c}", "\u{85}", "\u{2028}", "\u{2029}")
+  other = each(ending, "\r\n")
+  for seed in 0..40 {
+    source = writer.random_tale(seed).source()
+    var retyped = ""
+    for index, line in source.lines() {
+      retyped.add(line + if index % 2 == 0 { ending } else { other })
+    }
+
+    expect parse(retyped) == parse(source)
+  }
 }
 
 test "a mistake in the file as a whole" {
