@@ -17,6 +17,8 @@
 ## Other rules
 - The limit counts situations before they're merged.
 - Passages read alike only if their choices are in the same order. Different scenes can merge.
+- A line ends at any of Unicode's line breaks, such as a word processor's soft return or page break,
+  and each counts toward the line numbers in messages.
 - Spare spaces and empty paragraphs are dropped, and names and text are put in Unicode's normal
   form C, even where a tag comes between a letter and its accent. A no-break space inside a line
   counts as a letter.

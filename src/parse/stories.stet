@@ -33,8 +33,7 @@ pub fn parse(file: [u8]) -> Story {
 // in normal form, and then names and sentences that look the same are equal.
 fn read_lines(file: [u8]) -> List<Line> {
   var lines = List<Line>()
-  for index, bytes in file.split('\n').list() {
-    text = bytes.utf8() else fail Mistake { line: index + 1, message: "this line isn't UTF-8" }
+  for index, text in split_lines(file) {
     trimmed = unicode.trim(text.trim_prefix("\u{feff}"))
     line = Line { number: index + 1, text: unicode.nfc(trimmed.replace("\t", " ")) }
     if line.text.starts_with("//") { continue }
@@ -46,6 +45,21 @@ fn read_lines(file: [u8]) -> List<Line> {
   }
 
   lines
+}
+
+// A line ends wherever an editor would show a new one, as at a word processor's soft return.
+fn split_lines(file: [u8]) -> List<Text> {
+  var lines = List<Text>()
+  for bytes in file.replace("\r\n", "\n").replace("\r", "\n").split('\n') {
+    text = bytes.utf8() else fail Mistake { line: lines.size + 1, message: "this line isn't UTF-8" }
+    for line in unicode.split_where(text, is_other_line_break) { lines.push(line) }
+  }
+
+  lines
+}
+
+fn is_other_line_break(c: Char) -> Bool {
+  c is '\u{b}' | '\u{c}' | '\u{85}' | '\u{2028}' | '\u{2029}'
 }
 
 fn parse_heading(line: Line) -> Text {
