@@ -38,6 +38,27 @@ test "of two variables that always change together, the first is charged" {
   expect costs_in(fork("one", ["a", "b"], "last") + "== last\n\{a} \{b}") == ["a 1 7", "b 0 0"]
 }
 
+test "two variables that nearly always change together aren't both let off" {
+  source = """
+    variable day: 0, 1, 2, 3, 4, 5
+    variable hunger: 0, 1, 2, 3, 4, 5
+    == camp
+    Day \{day}, and hunger \{hunger}.
+    * Walk -> camp
+      only if day is not 5
+      raise day
+      raise hunger
+    * Eat -> camp
+      only if day is 5 and hunger is 5
+      lower hunger
+    * Give up -> home
+    == home
+    """
+
+  // The camp has six extra copies. Only one of them is down to the meal.
+  expect costs_in(source).first_items(2) == ["day 5 40", "hunger 1 7"]
+}
+
 test "a variable is charged until it has been passed on to another" {
   expect costs_in(
     fork("one", ["a"], "two") + "== two\nTwo\n-> last\nset b to yes if a\n== last\n\{b}"
