@@ -1,4 +1,5 @@
 import ./compile
+import ./layout
 import ./merge
 import ./model/writer
 import ./parse/stories
@@ -92,4 +93,30 @@ test "a copied scene is always charged for, and never to a variable that doesn't
       }
     }
   }
+}
+
+// Scenes that share a passage are left out, so that each copy belongs to just one scene.
+test "between them, the variables are charged for all but the longest copy of every scene" {
+  var with_copies = 0
+  for model in writer.sound_tales(1000) {
+    tale = stories.parse(model.source())
+    made = compile.compile(tale, 1000, 1)
+    merged = merge.merge(made.explored.draft)
+    var copies = Map<Size, Set<Size>>()
+    for at, situation in made.explored.situations {
+      copies.get_or_insert(situation.scene, Set()).add(merged.moved_to[at])
+    }
+
+    var extra_lines = 0
+    for scene, own in copies {
+      if copies.any((other, theirs) => other != scene and theirs.has_any(own)) { continue }
+      lengths = own.keys().map(at => layout.line_count(merged.book.passages[at])).sorted()
+      extra_lines += lengths[..lengths.size - 1].sum()
+    }
+
+    expect made.costs.sum(cost => cost.lines) >= extra_lines
+    if extra_lines > 0 { with_copies += 1 }
+  }
+
+  expect with_copies > 100
 }
