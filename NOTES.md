@@ -37,7 +37,8 @@
   writer's own that could mislead a reader: a "turn to 12" or "turn to page 12", even one that tags
   put together, or a paragraph such as "— 12 —". That's printed as it stands, and isn't covered by
   rule 3.
-- Among copies that differ only by one variable, it's charged for all but the longest. Of variables
-  that always change together, the one that's declared first is charged.
+- Among copies that differ only by one variable, it's charged for all but the longest. If forgetting
+  it would save more once the variables declared after it were forgotten, it's charged that instead.
+  So where variables change together, always or mostly, the one that's declared first pays.
 - Pages are counted in the wrapped layout, even with `--no-wrap`.
 - `--out` replaces its file all at once or not at all, and is refused if it names the story.

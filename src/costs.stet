@@ -1,4 +1,4 @@
-// Works out what each variable costs: the copies of scenes that differ only by that variable.
+// Works out what each variable costs: the copies of scenes that could go if it were forgotten.
 import graph { Graph, UnionFind }
 import ./play { Situation }
 import ./story { Choice, Condition, Piece, Scene, Story, Value, always_true }
@@ -21,8 +21,27 @@ pub fn variable_costs(
 
   var scenes = copies_by_scene(tale, situations, passage_of)
   for edit copies in scenes { copies.drop_needless_variables() }
-  var costs =
-    List.filled_by(tale.variables.size, variable => cost_of(tale, variable, scenes, lines))
+  var costs = List.filled_by(tale.variables.size, variable => {
+    var sets = UnionFind()
+    cost_of(tale, variable, scenes, lines, edit sets)
+  })
+
+  // Copies that differ by several variables at once may not be charged yet. So the variables are
+  // also forgotten one after another, from the last, which leaves one copy of each scene.
+  var sets = UnionFind(), saved = 0
+  for variable in reverse 0..tale.variables.size {
+    invariant saved >= 0 and costs.size == tale.variables.size
+    invariant every at, cost in costs {
+      cost.variable == tale.variables[at].name and 0 <= cost.lines <= lines.sum()
+    }
+
+    so_far = cost_of(tale, variable, scenes, lines, edit sets)
+    in_turn = Cost { ..so_far, lines: so_far.lines - saved }
+    if in_turn.lines > costs[variable].lines { costs[variable] = in_turn }
+    saved = so_far.lines
+    for edit copies in scenes { copies.forget(variable) }
+  }
+
   costs.sort_by(cost => -cost.lines)
   costs
 }
@@ -38,13 +57,20 @@ pub spec fn is_ranking(costs: [Cost], tale: Story, book_lines: Int) -> Bool {
     and every cost in costs { 0 <= cost.lines <= book_lines }
 }
 
-// Copies that differ only by the variable form a set, and it's charged for all but the longest.
-fn cost_of(tale: Story, variable: Size, scenes: [Copies], lines: [Size]) -> Cost {
+// Joins the sets of copies that differ only by the variable. The lines are those of all but the
+// longest passage in each set, including any that were joined before.
+fn cost_of(
+  tale: Story,
+  variable: Size,
+  scenes: [Copies],
+  lines: [Size],
+  edit sets: UnionFind,
+) -> Cost {
   claim tale.variables.get(variable)?.name == result.variable
   claim 0 <= result.lines <= lines.sum()
   claim result.passages >= 0 and (result.worst_scene is none) == (result.passages == 0)
 
-  var sets = UnionFind(), passages = 0, most = 0, worst_scene: Text? = none
+  var passages = 0, most = 0, worst_scene: Text? = none
   for scene, copies in scenes {
     invariant 0 <= most <= passages and (most == 0) == (passages == 0)
 
@@ -82,8 +108,16 @@ fn Copies.join_across(self, variable: Size, edit sets: UnionFind) -> Int {
   joined
 }
 
-// If two variables always change together, no copies differ by just one of them, and neither would
-// be charged. Dropping the later one leaves the earlier one to be.
+// Keeps one of each set of copies that differ only by the variable.
+fn Copies.forget(edit self, variable: Size) {
+  if not @deciding.has(variable) { return }
+  var fewer = Map<List<Value>, Size>()
+  for values, passage in @passages { fewer.put(forgetting(values, variable), passage) }
+  @passages = fewer
+}
+
+// A variable that can be told from the others is free. Of two that always change together, it's the
+// later one that's dropped.
 fn Copies.drop_needless_variables(edit self) {
   for variable in @deciding.reversed() {
     if @without(variable) is some(fewer) {

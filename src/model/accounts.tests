@@ -5,20 +5,43 @@ import ./tales { Check, Part, Scene, State, Tale }
 
 pub data Charge { variable: Text, passages: Int, lines: Int, worst_scene: Text? }
 
-// `found_at` has the number of each state's passage.
+// Each passage starts in a pile of its own, and copies that can't be told apart are piled together.
+type Piles = List<List<Int>>
+
+// `found_at` has the number of each state's passage. A variable is charged for what forgetting it
+// saves, either by itself or after those that are declared later, whichever is more.
 pub fn charges(tale: Tale, edition: Edition, found_at: Map<State, Int>) -> List<Charge> {
-  List.filled_by(tale.variables.size, variable => charge(tale, variable, edition, found_at))
+  apart = edition.entries.keys().map(number => List.filled(1, number))
+  var found = List<Charge>(), shared_piles = copy apart
+  for variable in reverse 0..tale.variables.size {
+    var own_piles = copy apart
+    alone = charge(tale, variable, edition, found_at, edit own_piles, other => other != variable)
+    in_turn =
+      charge(tale, variable, edition, found_at, edit shared_piles, other => other < variable)
+    found.push(if in_turn.lines > alone.lines { in_turn } else { alone })
+  }
+
+  found.reversed()
 }
 
-// Each passage starts in a pile of its own, and copies that differ only by the variable are piled
-// together. It's charged for all but the longest in each pile.
-fn charge(tale: Tale, variable: Int, edition: Edition, found_at: Map<State, Int>) -> Charge {
-  var piles = edition.entries.keys().map(number => List.filled(1, number))
+// Only the longest passage in a pile would still have to be printed.
+fn length(piles: Piles, edition: Edition) -> Int {
+  piles.sum(pile => pile.map(number => edition.entries[number].lines).sorted()[pile.size - 1])
+}
+
+fn charge(
+  tale: Tale,
+  variable: Int,
+  edition: Edition,
+  found_at: Map<State, Int>,
+  edit piles: Piles,
+  is_remembered: fn(Int) -> Bool,
+) -> Charge {
+  length_before = length(piles, edition)
   var by_scene = List.filled(tale.scenes.size, 0)
   for scene in 0..tale.scenes.size {
     copies = found_at.filter((state, _) => state.scene == scene)
-    needed = needed_variables(tale, scene, copies)
-    for (a, b) in confused(copies, needed.filter(other => other != variable)) {
+    for (a, b) in confused(copies, needed_variables(tale, scene, copies).filter(is_remembered)) {
       touched = piles.filter(pile => pile.has(a) or pile.has(b))
       piles.retain(pile => not touched.has(pile))
       piles.push(touched.flat_map(pile => pile))
@@ -26,12 +49,11 @@ fn charge(tale: Tale, variable: Int, edition: Edition, found_at: Map<State, Int>
     }
   }
 
-  lengths = piles.map(pile => pile.map(number => edition.entries[number].lines).sorted())
   worst = by_scene.find_where(count => count > 0 and by_scene.all(other => other <= count))
   Charge {
     variable: tale.variables[variable].name,
-    passages: edition.entries.size - piles.size,
-    lines: lengths.sum(pile => pile[..pile.size - 1].sum()),
+    passages: by_scene.sum(),
+    lines: length_before - length(piles, edition),
     worst_scene: worst.map(scene => "s{scene}"),
   }
 }
