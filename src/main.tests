@@ -88,6 +88,21 @@ test "a warning doesn't stop the book" with scenarios {
   })
 }
 
+test "a no-break space isn't taken for a choice's words" with scenarios {
+  label = "\{if x}Pay\{end}\u{a0}\{if x}and bow\{end}"
+  with_story("variable x: no, yes\n== a\n* {label} -> b\n* Go -> b\n== b", () => {
+    expect run_command("story")
+      == refusal(1, "story:2: 'a' offers a choice that has no words beside another choice")
+  })
+}
+
+test "a spare no-break space doesn't keep two passages apart" with scenarios {
+  fork = "variable x: no, yes\n== a\n* Left -> b\n* Right -> b\nset x to yes"
+  with_story("{fork}\n== b\n\{if x}It rains.\u{a0}\{else}It rains.\{end}", () => {
+    expect run_command("story").stderr.starts_with("2 scenes, 3 situations, 2 passages")
+  })
+}
+
 test "whatever fails, the saved book is the old one or the new one" with scenarios {
   with_story(knock, () => {
     write_file("book", "the last edition")

@@ -37,6 +37,7 @@ test "so is one that's put together as the story is played, or worded another wa
     `"Turn to 12," she says.`,
     "Or—turn to page 12.",
     "Turn to passage 12.",
+    "Turn to\u{a0}12.",
   )
 
   later = "* Hide -> b\nonly if x\n* Go -> b\n* {words} -> b\n== b"

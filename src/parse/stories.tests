@@ -86,6 +86,7 @@ test "a mistake in a scene" {
     ("* * *", `3: a choice has to end with '-> scene'. To print a star, write '\*'`),
     ("Go -> a", "3: a choice has to begin with '* '"),
     ("set x to yes", "3: this belongs below a choice"),
+    ("set x\u{a0}to yes", "3: this belongs below a choice"),
     ("variable y: no, yes", "3: this belongs above the first scene"),
     ("-> a\nMore prose.", "4: expected another choice, 'only if', 'set', 'raise' or 'lower'"),
     ("-> a\nset x = yes", "4: expected 'to' at '= yes'"),
