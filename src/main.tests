@@ -200,6 +200,27 @@ test "the printed book reads as the story does, and has no passage to spare" wit
   expect with_wrapped_text > 10 and with_wrapped_label > 10
 }
 
+// Every kind of space in Unicode that doesn't end a line, and the three that have no width.
+const odd_spaces =
+  "\t\u{a0}\u{1680}\u{2000}\u{2001}\u{2002}\u{2003}\u{2004}\u{2005}\u{2006}\u{2007}"
+    + "\u{2008}\u{2009}\u{200a}\u{202f}\u{205f}\u{3000}\u{200b}\u{2060}\u{feff}"
+
+test "spare spaces of any kind change nothing, in a book, a report or a refusal" with scenarios {
+  set_time_limit(120s)
+  kinds = odd_spaces.char_list()
+  with_story(
+    "",
+    () => for seed in 0..200 {
+      source = writer.random_tale(seed).source()
+      write_file("story", source)
+      plain = run_command("story")
+      odd = kinds[seed % kinds.size]
+      write_file("story", source.replace(" ", "{odd} {odd}").replace("\n", "{odd}\n{odd}"))
+      expect run_command("story") == plain
+    },
+  )
+}
+
 test "a sound story gets a book exactly when its situations are within the limit" with scenarios {
   set_time_limit(120s)
   with_story(

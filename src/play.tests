@@ -74,6 +74,20 @@ test "a reader is never stranded, or asked to make a choice that has no words" {
   expect view(market([], [choice_of("")]), with_trust(0)).wording.labels == [""]
 }
 
+test "nothing that can't be seen makes a choice or a paragraph by itself" {
+  for code in 0x80..0xf0000 {
+    c = Char.of(u32(code)) else continue
+    if not c.is_space() and not unicode.is_default_ignorable(c) { continue }
+    blank = "{c} {c}{c}"
+    expect view(market([], [choice_of(blank), choice_of("Wait")]), with_trust(0)) fails Mistake {
+      line: 1,
+      ..,
+    }
+
+    expect view(market([:words("A\n{blank}\nB")], []), with_trust(0)).wording.text == "A\nB"
+  }
+}
+
 fn situation_of(state: State) -> Situation {
   Situation { scene: state.scene, values: state.values.map(value => Value(value)) }
 }
