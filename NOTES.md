@@ -20,8 +20,10 @@
 - A line ends at any of Unicode's line breaks, such as a word processor's soft return or page break,
   and each counts toward the line numbers in messages.
 - Spare spaces and empty paragraphs are dropped, and names and text are put in Unicode's normal
-  form C, even where a tag comes between a letter and its accent. A no-break space inside a line
-  counts as a letter.
+  form C, even where a tag comes between a letter and its accent.
+- A space with no width is always dropped. A no-break space, or any other kind, is only kept inside a
+  word, as in "₦ 500". Any other invisible character, such as a joiner or a direction mark, is kept
+  unless its word has nothing to see. What's kept can keep two passages apart.
 - A name is made of letters in any alphabet, digits, `_` and `-`, and its case matters. A variable
   can't be called `if`, `else`, `end` or `not`, and a value can't be called `not` or `at`.
 - "A few values" is taken to mean 256 at most. Values that are numbers have to be in rising order.

@@ -55,7 +55,20 @@ pub spec fn tidied(paragraphs: [[u8]]) -> [u8] {
 
 pub spec fn spaced(words: [[u8]]) -> [u8] {
   last = words.last() else return []
-  joined(spaced(words[..words.size - 1]), ' ', last)
+  joined(spaced(words[..words.size - 1]), ' ', visible(last))
+}
+
+// A word without any other kind of space at its ends, or nothing if it would leave no mark.
+pub spec fn visible(word: [u8]) -> [u8] {
+  // A real word is always a Str, which is what `trim` takes.
+  if word.size > Size.max_items() { return word }
+  text = word.utf8() else return word
+  inner = unicode.trim(text)
+  leaves_a_mark = any c in inner.chars.remaining() {
+    not c.is_space() and not unicode.is_default_ignorable_spec(Int(c))
+  }
+
+  if leaves_a_mark { inner.bytes } else { [] }
 }
 
 pub spec fn joined(a: [u8], gap: u8, b: [u8]) -> [u8] {

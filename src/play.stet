@@ -2,6 +2,7 @@
 import unicode
 import ./meaning
 import ./story { Choice, Effect, Mistake, Piece, Story, Value }
+import ./spacing
 
 // All that the story remembers as the reader enters a scene.
 pub data Situation { scene: Size, values: List<Value> }
@@ -99,7 +100,7 @@ fn render(story: Story, pieces: [Piece], values: [Value]) -> Text {
   add_pieces(edit text, story, pieces, values)
 
   // Each piece is in normal form already, but one may begin with an accent for the one before it.
-  unicode.nfc(tidy(text))
+  unicode.nfc(spacing.tidy(text))
 }
 
 fn add_pieces(edit text: Text, story: Story, pieces: [Piece], values: [Value]) {
@@ -116,45 +117,5 @@ fn add_pieces(edit text: Text, story: Story, pieces: [Piece], values: [Value]) {
         }
       }
     }
-  }
-}
-
-// Drops the spare spaces and empty paragraphs that hidden sentences leave behind, so that texts
-// which look alike on paper are equal.
-fn tidy(text: Str) -> Text {
-  claim result.bytes == meaning.tidied(text.bytes.parts('\n'))
-
-  var tidied = ""
-  tidied.reserve(text.size)
-  spec paragraphs = text.bytes.parts('\n')
-  for paragraph in text.split('\n') {
-    spec done = paragraphs.size - _rest.remaining().size
-
-    invariant done >= 0 and _rest.remaining() == paragraphs[done..]
-
-    // The text so far is what the paragraphs so far mean.
-    invariant tidied.bytes == meaning.tidied(paragraphs[..done])
-
-    add_paragraph(edit tidied, paragraph)
-  }
-
-  tidied
-}
-
-fn add_paragraph(edit text: Text, paragraph: Str) {
-  spec words = paragraph.bytes.word_list()
-  claim text.bytes == meaning.joined((old text).bytes, '\n', meaning.spaced(words))
-
-  var gap: Ascii = '\n'
-  for word in paragraph.words() {
-    spec done = words.size - _rest.remaining().size
-
-    invariant done >= 0 and _rest.remaining() == words[done..]
-    invariant text.bytes == meaning.joined((old text).bytes, '\n', meaning.spaced(words[..done]))
-    invariant gap == if meaning.spaced(words[..done]).size == 0 { '\n' } else { ' ' }
-
-    if not text.is_empty() { text.push(gap) }
-    text.add(word)
-    gap = ' '
   }
 }

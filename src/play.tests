@@ -17,7 +17,6 @@ fn with_trust(value: Value) -> Situation { Situation { scene: 0, values: [value]
 fn choice_of(label: Str) -> Choice { Choice { line: 2, label: [:words(label)], target: 0 } }
 
 expect opening(market([], [])) == with_trust(1)
-expect tidy("\n a   b \n \n\nc \n") == "a b\nc"
 
 test "only the first branch that holds is shown" {
   branches: List<Branch> = [

@@ -88,8 +88,10 @@ fn misleading_texts(finished: Book) -> Map<Text, Text> {
 }
 
 fn has_heading(text: Str) -> Bool {
-  text.split('\n')
-    .any(paragraph => paragraph.strip_prefix("— ")?.strip_suffix(" —")?.to_int() is not none)
+  text.split('\n').any(paragraph => {
+    inside = paragraph.strip_prefix("—")?.strip_suffix("—") else return false
+    unicode.trim(inside).to_int() is not none
+  })
 }
 
 const digits = ascii_set("0123456789")
@@ -97,7 +99,7 @@ const digits = ascii_set("0123456789")
 // Whether it says something like "turn to 12" or "turn to page 12".
 fn has_direction(text: Str) -> Bool {
   if text.bytes.find_in(digits) is none { return false }
-  lowered = text.lower_ascii().replace("\n", " ")
+  lowered = unicode.words(text).join(" ").lower_ascii()
   parts = lowered.split_text("turn to ").list()
   any at in 1..parts.size {
     unicode.split_suffix_where(parts[at - 1], unicode.is_letter).1.is_empty()

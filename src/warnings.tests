@@ -47,6 +47,7 @@ test "so is one that's put together as the story is played, or worded another wa
 
 test "a paragraph that could be taken for a passage's heading is pointed out" {
   expect warnings_for("== a\nPart one ends.\n\n— 2 —\n\nPart two begins.") == ["2: {own_heading}"]
+  expect warnings_for("== a\n—\u{a0}2\u{a0}—") == ["2: {own_heading}"]
   expect warnings_for("== a\nShe counts — 2 — and stops.\n\n— So —") == []
 }
 

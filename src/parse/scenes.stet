@@ -1,4 +1,5 @@
 // Reads one scene: its prose, and then its choices, each with any rules on the lines below it.
+import /src/spacing
 import /src/story { Change, Choice, Condition, Effect, Mistake, Scene, Variable, always_true }
 import ./conditions
 import ./prose { Line }
@@ -27,7 +28,10 @@ pub fn parse(heading: Line, lines: [Line], names: Names) -> Scene {
   Scene { line: heading.number, name: heading.text, text, choices }
 }
 
-fn is_choice(line: Line) -> Bool { line.text.starts_with("* ") or line.text.starts_with("->") }
+fn is_choice(line: Line) -> Bool {
+  rest = line.text.strip_prefix("*") else return line.text.starts_with("->")
+  rest.chars.first() is some(next) and next.is_space()
+}
 
 // An instruction that's out of place would otherwise be printed in the book.
 fn check_is_prose(line: Line, names: Names) {
@@ -52,9 +56,9 @@ fn parse_choice(line: Line, names: Names) -> Choice {
   (before, some(after)) = line.text.cut_text("->")
     else fail line.mistake(`a choice has to end with '-> scene'. To print a star, write '\*'`)
 
-  name = after.trim()
+  name = spacing.trim(after)
   target = names.scenes.position(name) else fail line.mistake("there's no scene called '{name}'")
-  label = Line { number: line.number, text: before.trim_prefix("* ").trim() }
+  label = Line { number: line.number, text: spacing.trim(before.trim_prefix("*")) }
   Choice { line: line.number, label: prose.parse([label], names.variables), target }
 }
 

@@ -1,5 +1,6 @@
 // Reads a story's file: its title and variables, and then its scenes. README.md shows the format.
 import unicode
+import /src/spacing
 import /src/story { Mistake, Scene, Story }
 import ./prose { Line }
 import ./scenes { Names }
@@ -29,13 +30,11 @@ pub fn parse(file: [u8]) -> Story {
   tale
 }
 
-// Leaves out comments. Keyboards differ in how they encode a letter such as ẹ, so each line is put
-// in normal form, and then names and sentences that look the same are equal.
+// Leaves out comments.
 fn read_lines(file: [u8]) -> List<Line> {
   var lines = List<Line>()
   for index, text in split_lines(file) {
-    trimmed = unicode.trim(text.trim_prefix("\u{feff}"))
-    line = Line { number: index + 1, text: unicode.nfc(trimmed.replace("\t", " ")) }
+    line = Line { number: index + 1, text: normalized(text) }
     if line.text.starts_with("//") { continue }
     if line.text.chars.any(c => unicode.category(c) is :control) {
       fail line.mistake("this line has a control character, which can't be printed")
@@ -45,6 +44,13 @@ fn read_lines(file: [u8]) -> List<Line> {
   }
 
   lines
+}
+
+// Keyboards differ in how they encode a letter such as ẹ, and pasted text can have spaces with no
+// width. After this, names and sentences that look the same are equal.
+fn normalized(line: Str) -> Text {
+  plain = line.replace("\u{200b}", "").replace("\u{2060}", "").replace("\u{feff}", "")
+  unicode.nfc(spacing.trim(plain).replace("\t", " "))
 }
 
 // A line ends wherever an editor would show a new one, as at a word processor's soft return.
@@ -76,7 +82,7 @@ fn add_declaration(edit tale: Story, line: Line) {
     tale.variables.push(variables.parse(edit tokens, tale.variables))
   } else if line.text.strip_prefix("title:") is some(title) {
     if tale.title is not none { fail line.mistake("the story already has a title") }
-    tale.title = title.trim()
+    tale.title = spacing.tidy(title)
   } else {
     fail line.mistake("expected 'title:', 'variable' or a scene's heading, such as '== market'")
   }

@@ -19,18 +19,23 @@ fn is_in_name(c: Char) -> Bool {
 pub fn Tokens.mistake(self, message: Str) -> Mistake { Mistake { line: @line, message } }
 
 pub fn Tokens.expected(self, wanted: Str) -> Mistake {
-  rest = @scanner.rest.trim()
+  rest = unicode.trim(@scanner.rest)
   @mistake(if rest.is_empty() { "expected {wanted}" } else { "expected {wanted} at '{rest}'" })
 }
 
+fn Tokens.skip_spaces(edit self) { _ = @scanner.eat_chars_while(c => c.is_space()) }
+
 // Consumes nothing unless the whole of the next word is `word`.
 pub fn Tokens.eat_word(edit self, word: Str) -> Bool {
-  _ = @scanner.skip_to_token()
+  @skip_spaces()
   (next, _) = unicode.split_prefix_where(@scanner.rest, is_in_name)
   next == word and @scanner.eat(word)
 }
 
-pub fn Tokens.eat_sign(edit self, sign: Str) -> Bool { @scanner.eat_token(sign) }
+pub fn Tokens.eat_sign(edit self, sign: Str) -> Bool {
+  @skip_spaces()
+  @scanner.eat(sign)
+}
 
 pub fn Tokens.expect_word(edit self, word: Str) {
   if not @eat_word(word) { fail @expected("'{word}'") }
@@ -41,11 +46,12 @@ pub fn Tokens.expect_sign(edit self, sign: Str) {
 }
 
 pub fn Tokens.expect_end(edit self) {
-  if @scanner.skip_to_token() is not none { fail @expected("nothing more") }
+  @skip_spaces()
+  if not @scanner.is_at_end() { fail @expected("nothing more") }
 }
 
 pub fn Tokens.name(edit self, wanted: Str) -> Text {
-  _ = @scanner.skip_to_token()
+  @skip_spaces()
   name: Text = @scanner.eat_chars_while(is_in_name)
   if name.is_empty() { fail @expected(wanted) }
   name
