@@ -27,6 +27,18 @@ test "text is wrapped, and accents take no room" {
   ]
 }
 
+test "a long title is wrapped, and each of its rows is centered" {
+  title = "The Last Ferry to Ikorodu, and Other Stories That Adaeze Told Her Aunt"
+  expect title_text(title, :wrapped).lines() == [
+    " The Last Ferry to Ikorodu, and Other Stories That Adaeze Told",
+    "                            Her Aunt",
+    "",
+    "",
+  ]
+
+  expect title_text(title, :unwrapped) == "{title}\n\n\n"
+}
+
 test "unwrapped text has a line for each paragraph and choice" {
   long = "word ".repeat(40) + "end"
   expect passage_text(passage_of(long, [long], [1]), 0, :unwrapped)
