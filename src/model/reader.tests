@@ -8,9 +8,10 @@ pub data Edition { entries: Map<Int, Entry> }
 
 // It expects every line to be part of the title or of a passage, and the numbers to run from 1.
 pub fn read_edition(printed: Str, title: Text?, is_wrapped: Bool) -> Edition {
+  if is_wrapped { expect printed.lines().all(fits_the_page) }
   var sections = printed.split_text("\n\n\n").list()
   expect sections.pop() == ""
-  if title is some(text) { expect sections.remove(0).trim() == text }
+  if title is some(text) { expect read_title(sections.remove(0), is_wrapped) == text }
   var entries = Map<Int, Entry>()
   for index, section in sections {
     blocks = section.split_text("\n\n").list()
@@ -26,6 +27,15 @@ pub fn read_edition(printed: Str, title: Text?, is_wrapped: Bool) -> Edition {
   }
 
   Edition { entries }
+}
+
+// Only a word that's too long for any row may stick out, with a choice's star and number.
+fn fits_the_page(row: Str) -> Bool {
+  unicode.display_width(row) <= 64 or row.words().any(word => unicode.display_width(word) > 64)
+}
+
+fn read_title(block: Str, is_wrapped: Bool) -> Text {
+  if is_wrapped { block.lines().map(row => row.trim()).join(" ") } else { block }
 }
 
 fn read_paragraph(block: Str, is_wrapped: Bool) -> Text {

@@ -12,6 +12,8 @@ const known_variables: List<Variable> = [
 const long_sentence = "Bọ́lá waits for you under the almond tree with her arms folded, as she said. "
 const long_word = "N{"o".repeat(70)}! "
 
+const titles: List<Text> = ["The Toll", "The Toll: {long_sentence.trim()}"]
+
 const label_phrases: List<Phrase> = [
   Phrase { typed: "Sun", shown: "Sun" },
   Phrase { typed: "   ", shown: " " },
@@ -38,7 +40,7 @@ pub fn random_tale(seed: Int) -> Tale {
     if rng.chance(0.4) { variable.start = rng.below(variable.values.size) }
   }
 
-  title: Text? = if rng.chance(0.5) { "The Toll" } else { none }
+  title: Text? = if rng.chance(0.5) { titles[seed % titles.size] } else { none }
   scene_count = rng.between(1, 8)
   var writer = Writer { rng, variables, scene_count }
   Tale { title, variables, scenes: List.filled_by(scene_count, _ => writer.scene()) }
