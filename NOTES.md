@@ -42,5 +42,7 @@
 - Among copies that differ only by one variable, it's charged for all but the longest. If forgetting
   it would save more once the variables declared after it were forgotten, it's charged that instead.
   So where variables change together, always or mostly, the one that's declared first pays.
+- The wrapped layout is 64 columns wide, title included. A word is never split, so a very long one
+  sticks out.
 - Pages are counted in the wrapped layout, even with `--no-wrap`.
 - `--out` replaces its file all at once or not at all, and is refused if it names the story.

@@ -12,7 +12,14 @@ pub const lines_per_page = 40
 const columns = 64
 const label_columns = 42  // This leaves room for the indent, some dots and a long number.
 
-pub fn title_text(title: Str, style: Style) -> Text { "{centered(title, style).trim_end()}\n\n\n" }
+pub fn title_text(title: Str, style: Style) -> Text {
+  rows: List<Text> = match style {
+    :wrapped => wrap(title, columns)
+    :unwrapped => [title]
+  }
+
+  rows.map(row => centered(row, style)).join("\n").trim_end() + "\n\n\n"
+}
 
 // This includes the gap below the passage.
 pub fn passage_text(passage: Passage, position: Size, style: Style) -> Text {
