@@ -30,6 +30,12 @@ const bad_command: u8 = 2
 const lost_output: u8 = 3
 
 fn main() -> u8 {
+  // Apart from --help, only `write_book` prints or saves anything: once, and after compiling.
+  claim never uses Stdout except [write_book, cli.read, cli.report]
+  claim never uses files except [write_book, files.read]
+  claim write_book.calls.size <= 1
+  claim before write_book(_, _, _, _) { compile.compile returned _ }
+
   options = cli.read<Options>("turnto") catch e { return cli.report(e) }
   run(options) catch e {
     name = options.story.path().display()
