@@ -44,6 +44,8 @@ fn add_paragraph(edit text: Text, paragraph: Str) {
     spec done = words.size - _rest.remaining().size
 
     invariant done >= 0 and _rest.remaining() == words[done..]
+
+    // The paragraph so far is what its words so far mean.
     invariant text.bytes == meaning.joined((old text).bytes, '\n', meaning.spaced(words[..done]))
     invariant gap == if meaning.spaced(words[..done]).size == 0 { '\n' } else { ' ' }
 
