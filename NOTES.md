@@ -5,6 +5,17 @@
   small one of its own. Stories in Twine or Ink would have to be converted.
 - **What is a page?** The reader turns to a passage's number, as in a gamebook, and several passages
   can share a sheet. Pages are only counted to say what the book and its variables cost.
+- **Should a number that the writer typed stop the book?** SPEC.md wants every printed number to lead
+  to a passage. Today her own "turn to 12" is printed with a warning, and "go to 12", "turn back to
+  12" or "see passage 12" with none. Refusing them would also refuse "go to 12 Broad Street".
+- **Should a line that's nearly an instruction get a warning?** Above a scene's choices, `set wet to
+  yse`, `→ town` and a `// note` after a sentence are printed as prose, with none. A scene whose only
+  way on is `→ town` becomes an ending. A warning would sometimes fall on real prose.
+- **Should the limit count variables that the story is done with?** It does, so twenty yes-or-no
+  forks in a row are refused at the default, even if their book would have 41 passages. The writer
+  is told to set such variables back. The program could forget them for her.
+- **Who pays for copies that two variables only make together?** The one that's declared first does,
+  though cutting it alone may save little. They could share the cost, or be listed as a pair.
 
 ## Rules that must always hold
 1. Whatever choices I make, the book reads just as the original story does.
@@ -36,9 +47,9 @@
   instruction, such as `set wet to yes`. Only one mistake is reported in a run.
 - These get a warning, and the book is still made: a scene that can't be reached or a choice that's
   never on offer (both are left out), a situation with no way to an ending, and a number of the
-  writer's own that could mislead a reader: a "turn to 12" or "turn to page 12", even one that tags
-  put together, or a paragraph such as "— 12 —". That's printed as it stands, and isn't covered by
-  rule 3.
+  writer's own that could mislead a reader: a "turn to 12", "turn to page 12" or "turn to passage
+  12", even one that tags put together, or a paragraph such as "— 12 —". That's printed as it stands,
+  and isn't covered by rule 3.
 - Among copies that differ only by one variable, it's charged for all but the longest. If forgetting
   it would save more once the variables declared after it were forgotten, it's charged that instead.
   So where variables change together, always or mostly, the one that's declared first pays.
