@@ -88,6 +88,24 @@ test "a warning doesn't stop the book" with scenarios {
   })
 }
 
+// A story with this text in the scene that starts at line 5.
+fn on_the_road(text: Str) -> Text {
+  "variable wet: no, yes\n== gate\n* Wait -> road\n* Run -> town\n== road\n{text}\n== town\nHome.\n"
+}
+
+// Expects exit code 1, no book and one message, which names this line.
+fn expect_refusal_at(line: Int) {
+  for command in ["story", "story -o book"] {
+    refused = run_command(command)
+    expect refused.exit_code == 1 and refused.stdout == "" and read_file("book") is none
+    expect refused.stderr.starts_with("turnto: story:{line}: ") and refused.stderr.lines().size == 1
+  }
+}
+
+test "a number that the writer typed stops the book" with scenarios {
+  with_story(on_the_road("The road forks. Turn to 12."), () => expect_refusal_at(5))
+}
+
 test "a no-break space isn't taken for a choice's words" with scenarios {
   label = "\{if x}Pay\{end}\u{a0}\{if x}and bow\{end}"
   with_story("variable x: no, yes\n== a\n* {label} -> b\n* Go -> b\n== b", () => {
