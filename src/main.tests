@@ -1,6 +1,7 @@
 // These tests run the real main on a simulated machine.
 import server/scenarios { CommandResult, check_all_or_nothing, read_file, run_command, write_file }
 import ./model/accounts
+import ./model/numbers
 import ./model/reader
 import ./model/tales { Tale }
 import ./model/writer
@@ -104,6 +105,10 @@ fn expect_refusal_at(line: Int) {
 
 test "a number that the writer typed stops the book" with scenarios {
   with_story(on_the_road("The road forks. Turn to 12."), () => expect_refusal_at(5))
+}
+
+test "so does one in the title, which every reader is shown" with scenarios {
+  with_story("// A draft.\ntitle: Turn to 12\n== a", () => expect_refusal_at(2))
 }
 
 test "a no-break space isn't taken for a choice's words" with scenarios {
@@ -216,6 +221,28 @@ test "the printed book reads as the story does, and has no passage to spare" wit
 
   expect with_copies > 75 and with_merges > 150
   expect with_wrapped_text > 10 and with_wrapped_label > 10
+}
+
+test "a story is refused exactly when a reader could be shown a typed number" with scenarios {
+  set_time_limit(120s)
+  var refused = 0, hidden = 0
+  with_story(
+    "",
+    () => for seed, plain in writer.sound_tales(400) {
+      numbered = numbers.with_typed_number(plain, seed)
+      write_file("story", numbered.tale.source())
+      if numbered.can_be_seen {
+        expect_refusal_at(numbered.line)
+        refused += 1
+      } else {
+        printed = printed_book("--no-wrap", is_saved: false)
+        _ = reader.read_edition(printed, plain.title, is_wrapped: false).read_beside(numbered.tale)
+        hidden += 1
+      }
+    },
+  )
+
+  expect refused > 100 and hidden > 100
 }
 
 // Every kind of space in Unicode that doesn't end a line, and the three that have no width.

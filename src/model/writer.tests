@@ -57,7 +57,7 @@ pub fn sound_tales(count: Size) -> List<Tale> {
   sound
 }
 
-fn word(text: Str) -> Part { :phrase(Phrase { typed: text, shown: text }) }
+pub fn word(text: Str) -> Part { :phrase(Phrase { typed: text, shown: text }) }
 
 // Many texts and labels are one and the same word, so that different scenes often look alike.
 fn Writer.scene(edit self) -> Scene {
