@@ -5,9 +5,6 @@
   small one of its own. Stories in Twine or Ink would have to be converted.
 - **What is a page?** The reader turns to a passage's number, as in a gamebook, and several passages
   can share a sheet. Pages are only counted to say what the book and its variables cost.
-- **Should a number that the writer typed stop the book?** SPEC.md wants every printed number to lead
-  to a passage. Today her own "turn to 12" is printed with a warning, and "go to 12", "turn back to
-  12" or "see passage 12" with none. Refusing them would also refuse "go to 12 Broad Street".
 - **Should a line that's nearly an instruction get a warning?** Above a scene's choices, `set wet to
   yse`, `→ town` and a `// note` after a sentence are printed as prose, with none. A scene whose only
   way on is `→ town` becomes an ending. A warning would sometimes fall on real prose.
@@ -24,6 +21,7 @@
 4. I can reach every passage, starting from passage 1.
 5. We never pay to print two passages that read alike from there on.
 6. A story with more situations than the limit is refused. We never get part of a book.
+7. No book has a typed "turn to 12" in it.
 
 ## Other rules
 - The limit counts situations before they're merged.
@@ -46,10 +44,9 @@
 - A story is refused if its prose has a control character, a `->`, or a line that's a whole
   instruction, such as `set wet to yes`. Only one mistake is reported in a run.
 - These get a warning, and the book is still made: a scene that can't be reached or a choice that's
-  never on offer (both are left out), a situation with no way to an ending, and a number of the
-  writer's own that could mislead a reader: a "turn to 12", "turn to page 12" or "turn to passage
-  12", even one that tags put together, or a paragraph such as "— 12 —". That's printed as it stands,
-  and isn't covered by rule 3.
+  never on offer (both are left out), and a situation with no way to an ending.
+- A typed number is refused at the line of its scene's heading, its choice or the title. Of several,
+  the first in the file is named. Capitals and invisible characters don't hide one.
 - Among copies that differ only by one variable, it's charged for all but the longest. If forgetting
   it would save more once the variables declared after it were forgotten, it's charged that instead.
   So where variables change together, always or mostly, the one that's declared first pays.

@@ -10,6 +10,7 @@ import ./layout
 import ./parse/stories
 import ./report
 import ./story { Mistake }
+import ./typed_numbers
 import ./warnings
 
 // Turns an interactive story into a book of numbered passages.
@@ -35,6 +36,9 @@ fn main() -> u8 {
   claim never uses files except [write_book, files.read]
   claim write_book.calls.size <= 1
   claim before write_book(_, _, _, _) { compile.compile returned _ }
+
+  // The book that's written is one that was checked for typed numbers.
+  claim before write_book(_, written, _, _) { typed_numbers.check(finished: written) returned _ }
 
   options = cli.read<Options>("turnto") catch e { return cli.report(e) }
   run(options) catch e {
@@ -78,13 +82,14 @@ fn run(options: Options) {
 
   tale = stories.parse(read_story(options))
   compiled = compile.compile(tale, options.limit, options.seed)
+  typed_numbers.check(tale, compiled.explored, compiled.book)
   write_book(
     tale.title,
     compiled.book,
     if options.no_wrap { :unwrapped } else { :wrapped },
     options,
   )
-  for warning in warnings.find(tale, compiled.explored, compiled.book) {
+  for warning in warnings.find(tale, compiled.explored) {
     io.print_error("warning: {report.mistake_text(options.story.path().display(), warning)}")
   }
 

@@ -6,7 +6,7 @@ import ./parse/stories
 fn warnings_for(source: Str) -> List<Text> {
   tale = stories.parse("variable x: no, yes\n{source}")
   made = compile.compile(tale, 100, 1)
-  find(tale, made.explored, made.book).map(warning => "{warning.line}: {warning.message}")
+  find(tale, made.explored).map(warning => "{warning.line}: {warning.message}")
 }
 
 test "a loop with a way out is fine" {
@@ -21,34 +21,6 @@ test "what's left out of the book is named" {
 test "a loop that only some readers can't leave is found" {
   expect warnings_for("== a\n* Wait -> a\nset x to yes\n* Go -> b\nonly if not x\n== b")
     == ["2: a reader can be left in 'a' with no way to an ending"]
-}
-
-test "a number that the writer typed is pointed out" {
-  expect warnings_for("== a\nOr not.\{if not x}Turn to\n12.\{end}\n* Go (turn to 3) -> b\n== b")
-    == ["2: {own_number}", "5: {own_number}"]
-  expect warnings_for("== a\nYou turn to her, and then return to 12 Broad Street.") == []
-}
-
-test "so is one that's put together as the story is played, or worded another way" {
-  words = each(
-    `Turn to {n}.`,
-    `{if not x}Turn to{else}Look at{end} 12.`,
-    `{if x}Run and t{else}T{end}urn to 12.`,
-    `"Turn to 12," she says.`,
-    "Or—turn to page 12.",
-    "Turn to passage 12.",
-    "Turn to\u{a0}12.",
-  )
-
-  later = "* Hide -> b\nonly if x\n* Go -> b\n* {words} -> b\n== b"
-  expect warnings_for("variable n: 7, 8\n== a\n{words}\n{later}")
-    == ["3: {own_number}", "5: this choice is never on offer", "8: {own_number}"]
-}
-
-test "a paragraph that could be taken for a passage's heading is pointed out" {
-  expect warnings_for("== a\nPart one ends.\n\n— 2 —\n\nPart two begins.") == ["2: {own_heading}"]
-  expect warnings_for("== a\n—\u{a0}2\u{a0}—") == ["2: {own_heading}"]
-  expect warnings_for("== a\nShe counts — 2 — and stops.\n\n— So —") == []
 }
 
 fn can_end(model: Tale, start: State) -> Bool {
@@ -91,7 +63,6 @@ test "random stories get just the warnings that a plain model gives" {
   for model in writer.sound_tales(300) {
     tale = stories.parse(model.source())
     made = compile.compile(tale, 1000, 1)
-    expect find(tale, made.explored, made.book).map(warning => warning.message)
-      == model_warnings(model)
+    expect find(tale, made.explored).map(warning => warning.message) == model_warnings(model)
   }
 }

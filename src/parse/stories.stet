@@ -2,6 +2,7 @@
 import unicode
 import /src/spacing
 import /src/story { Mistake, Scene, Story }
+import /src/typed_numbers
 import ./prose { Line }
 import ./scenes { Names }
 import ./variables
@@ -82,6 +83,10 @@ fn add_declaration(edit tale: Story, line: Line) {
     tale.variables.push(variables.parse(edit tokens, tale.variables))
   } else if line.text.strip_prefix("title:") is some(title) {
     if tale.title is not none { fail line.mistake("the story already has a title") }
+    if typed_numbers.has_direction(title) {
+      fail line.mistake("the title says to turn to a number. Reword it, or spell the number out")
+    }
+
     tale.title = spacing.tidy(title)
   } else {
     fail line.mistake("expected 'title:', 'variable' or a scene's heading, such as '== market'")
