@@ -111,6 +111,35 @@ test "so does one in the title, which every reader is shown" with scenarios {
   with_story("// A draft.\ntitle: Turn to 12\n== a", () => expect_refusal_at(2))
 }
 
+test "a line that's nearly an instruction stops the book" with scenarios {
+  (text, line) = each(
+    ("The road is long.\n→ town", 7),
+    ("You wade in.\nset wet to yse\n-> town", 7),
+    ("It rains. // fix this\n-> town", 6),
+  )
+
+  with_story(on_the_road(text), () => expect_refusal_at(line))
+}
+
+test "a backslash prints it as prose, and what's only a little like one needs none" with scenarios {
+  lines = [
+    `The sign says "Ikorodu \→ 5 km". You mean to`,
+    `\set wet clothes on the line, and to`,
+    `raise wetland rice, as https://rice.example says.`,
+    `Set wet boots aside \// and go to 12 Broad Street.`,
+    "-> town",
+  ]
+
+  with_story(on_the_road(lines.join("\n")), () => {
+    expect printed_book("--no-wrap", is_saved: false)
+      == "— 1 —\n\nWait\tturn to 2\nRun\tturn to 3\n\n\n— 2 —\n\n"
+        + `The sign says "Ikorodu → 5 km". You mean to set wet clothes on the line, and to `
+        + "raise wetland rice, as https://rice.example says. "
+        + "Set wet boots aside // and go to 12 Broad Street.\n\nTurn to 3.\n\n\n"
+        + "— 3 —\n\nHome.\n\nTHE END\n\n\n"
+  })
+}
+
 test "a no-break space isn't taken for a choice's words" with scenarios {
   label = "\{if x}Pay\{end}\u{a0}\{if x}and bow\{end}"
   with_story("variable x: no, yes\n== a\n* {label} -> b\n* Go -> b\n== b", () => {
