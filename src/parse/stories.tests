@@ -97,3 +97,73 @@ test "a mistake in a scene" {
 
   expect complaint("variable x: no, yes\n== a\n{lines}") == expected
 }
+
+// NAME stands for a variable. Each line can be printed by putting a backslash where the ^ is.
+const near_instructions: List<Text> = [
+  "^→ s0",
+  "Go on^→s0",
+  `A slash \\^→ and an arrow`,
+  `An \→ and another ^→`,
+  `{if NAME is not VALUE}^→{end}`,
+  "It rains. ^// fix this",
+  "It rains.\t^//",
+  "It rains.\u{a0}^//fix this",
+  `It rains.\ ^// fix this`,
+  "See https://rice.example ^// is that right?",
+  "^set NAME to yse",
+  "  ^set  NAME=VALUE",
+  "^raise NAME by 2",
+  "^lower\u{a0}NAME.",
+  "^only if NAME > VALUE",
+  "^only   if NAME, she says",
+]
+
+const plain_prose: List<Text> = [
+  "See https://rice.example, and/or / this",
+  "Set NAME down",
+  "Only if NAME is so",
+  "set NAMEs down",
+  "raise NAME-hats",
+  "lower NAME\u{304}",
+  "settle NAME",
+  "only NAME",
+  "only if it's NAME",
+  "They set NAME to VALUE",
+]
+
+// The positions in a story's lines where a new one would be prose.
+fn places_for_prose(lines: [Str]) -> List<Int> {
+  var places = List<Int>(), is_prose = false
+  for index, line in lines {
+    if line.starts_with("== ") { is_prose = true }
+    if line.contains("-> s") { is_prose = false }
+    if is_prose { places.push(index + 1) }
+  }
+
+  places
+}
+
+test "a near-instruction is refused at its own line, anywhere in any scene, until it's escaped" {
+  for seed in 0..60 {
+    model = writer.random_tale(seed)
+    variable = model.variables[seed % model.variables.size]
+    source = model.source()
+    lines = source.lines()
+    for at in places_for_prose(lines) {
+      template = "{lines[..at].join("\n")}\nLINE\n{lines[at..].join("\n")}"
+      for pattern in near_instructions + plain_prose {
+        line = pattern.replace("NAME", variable.name).replace("VALUE", variable.values[0])
+        expect complaint(template.replace("LINE", line.replace("^", `\`))) == "accepted"
+        if not line.contains("^") { continue }
+        refusal = complaint(template.replace("LINE", line.replace("^", "")))
+        expect refusal.starts_with("{at + 1}: ")
+      }
+    }
+  }
+}
+
+test "a title or a label can have any of them" {
+  words = each("A → B", "A // B", "set x aside", "only if x")
+  tale = parse("title: {words}\nvariable x: no, yes\n== a\n* {words} -> a")
+  expect tale.title == words and play.view(tale, play.opening(tale)).wording.labels == [words]
+}
