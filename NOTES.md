@@ -5,9 +5,6 @@
   small one of its own. Stories in Twine or Ink would have to be converted.
 - **What is a page?** The reader turns to a passage's number, as in a gamebook, and several passages
   can share a sheet. Pages are only counted to say what the book and its variables cost.
-- **Should a line that's nearly an instruction get a warning?** Above a scene's choices, `set wet to
-  yse`, `→ town` and a `// note` after a sentence are printed as prose, with none. A scene whose only
-  way on is `→ town` becomes an ending. A warning would sometimes fall on real prose.
 - **Should the limit count variables that the story is done with?** It does, so twenty yes-or-no
   forks in a row are refused at the default, even if their book would have 41 passages. The writer
   is told to set such variables back. The program could forget them for her.

@@ -1,4 +1,5 @@
 // Reads one scene: its prose, and then its choices, each with any rules on the lines below it.
+import unicode
 import /src/spacing
 import /src/story { Change, Choice, Condition, Effect, Mistake, Scene, Variable, always_true }
 import ./conditions
@@ -38,6 +39,33 @@ fn check_is_prose(line: Line, names: Names) {
   if line.text.contains("->") { fail line.mistake("a choice has to begin with '* '") }
   if is_rule(line, names) { fail line.mistake("this belongs below a choice") }
   if is_declaration(line) { fail line.mistake("this belongs above the first scene") }
+  if has_bare_arrow(line) {
+    fail line.mistake(`write '->' for a choice. To print an arrow, write '\→'`)
+  }
+
+  if unicode.words(line.text).any(word => word.starts_with("//")) {
+    fail line.mistake(`a comment needs a line of its own. To print the slashes, write '\//'`)
+  }
+
+  if begins_like_a_rule(line, names) {
+    fail line.mistake(
+      "this looks like an instruction, which has to be spelled right and go below a choice."
+        + " To print it, begin the line with a backslash"
+    )
+  }
+}
+
+// A backslash that's escaped itself doesn't escape the arrow after it.
+fn has_bare_arrow(line: Line) -> Bool {
+  line.text.replace(`\\`, "").replace(`\→`, "").contains("→")
+}
+
+fn begins_like_a_rule(line: Line, names: Names) -> Bool {
+  var tokens = line.tokens()
+  has_keyword = ["set", "raise", "lower"].any(verb => tokens.eat_word(verb))
+    or (tokens.eat_word("only") and tokens.eat_word("if"))
+
+  has_keyword and names.variables.any(variable => tokens.eat_word(variable.name))
 }
 
 fn is_rule(line: Line, names: Names) -> Bool {

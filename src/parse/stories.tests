@@ -87,6 +87,13 @@ test "a mistake in a scene" {
     ("Go -> a", "3: a choice has to begin with '* '"),
     ("set x to yes", "3: this belongs below a choice"),
     ("set x\u{a0}to yes", "3: this belongs below a choice"),
+    ("→ a", `3: write '->' for a choice. To print an arrow, write '\→'`),
+    ("Go. // Why?", `3: a comment needs a line of its own. To print the slashes, write '\//'`),
+    (
+      "set x to yse",
+      "3: this looks like an instruction, which has to be spelled right and go below a choice."
+        + " To print it, begin the line with a backslash",
+    ),
     ("variable y: no, yes", "3: this belongs above the first scene"),
     ("-> a\nMore prose.", "4: expected another choice, 'only if', 'set', 'raise' or 'lower'"),
     ("-> a\nset x = yes", "4: expected 'to' at '= yes'"),
