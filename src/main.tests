@@ -180,6 +180,94 @@ test "over the limit, the writer is told where the situations multiply" with sce
   )
 }
 
+// Twenty forks in a row. Each sets a flag that only the next scene reads.
+fn twenty_forks() -> Text {
+  var source = ""
+  for n in 0..20 { source.add("variable f{n}: no, yes\n") }
+  for n in 0..20 {
+    source.add("== ask{n}\nFork {n}.\n* Left -> tell{n}\n set f{n} to yes\n* Right -> tell{n}\n")
+    source.add("== tell{n}\n\{if f{n}}Left {n}.\{else}Right {n}.\{end}\n-> ask{n + 1}\n")
+  }
+
+  source + "== ask20\nHome.\n"
+}
+
+// The texts of its passages, in the order of the book.
+const twenty_forks_order = """
+  Fork 0, Right 14, Fork 11, Right 18, Right 17, Fork 19, Fork 6, Left 12, Left 19
+  Right 12, Fork 16, Left 5, Left 17, Fork 12, Right 11, Left 2, Right 1, Fork 9
+  Home, Fork 10, Fork 14, Left 3, Fork 3, Fork 13, Left 16, Fork 2, Right 5
+  Right 3, Fork 4, Right 8, Left 0, Right 19, Left 8, Fork 17, Right 4, Left 18
+  Fork 5, Left 4, Fork 8, Right 6, Left 6, Fork 1, Right 0, Left 7, Fork 18
+  Right 13, Left 9, Right 10, Fork 15, Right 16, Right 15, Right 9, Left 15, Fork 7
+  Left 1, Right 2, Left 13, Right 7, Left 11, Left 10, Left 14
+  """
+
+fn twenty_forks_book() -> Text {
+  texts = twenty_forks_order.replace("\n", ", ").split_text(", ").list()
+  numbers = Map.of_pairs(List.filled_by(texts.size, at => ("{texts[at]}", at + 1)))
+  var ways_on: Map<Text, Text> = Map.of_pairs([("Home", "THE END")])
+  for n in 0..20 {
+    (left, right) = ("Left {n}", "Right {n}")
+    ways_on["Fork {n}"] = "Left\tturn to {numbers[left]}\nRight\tturn to {numbers[right]}"
+    next: Text = if n == 19 { "Home" } else { "Fork {n + 1}" }
+    for text in [left, right] { ways_on[text] = "Turn to {numbers[next]}." }
+  }
+
+  texts.map(text => "— {numbers[text]} —\n\n{text}.\n\n{ways_on[text]}\n\n\n").join("")
+}
+
+test "a variable that the story is done with doesn't count against the limit" with scenarios {
+  with_story(twenty_forks(), () => {
+    expect printed_book("--no-wrap --limit 61", is_saved: false) == twenty_forks_book()
+  })
+}
+
+test "a variable that's only set under a condition still counts" with scenarios {
+  source = """
+    variable hat: no, yes
+    variable rain: no, yes
+    == stall
+    * Buy a hat -> road
+        set hat to yes
+    * Walk on -> road
+    == road
+    The road is dry.
+    * Cross the bridge -> town
+        set hat to no if rain
+    == town
+    \{if hat}You lift your hat.\{else}You nod.\{end}
+    """
+
+  with_story(source, () => {
+    refused = run_command("story --limit 4")
+    expect refused.exit_code == 1 and refused.stdout == ""
+    expect refused.stderr.starts_with("turnto: the story has more than 4 situations.\n")
+  })
+}
+
+test "a variable that's never shown still can't go past its end" with scenarios {
+  source = """
+    variable steps: 0, 1
+    == foot
+    * Climb -> landing
+        raise steps
+    == landing
+    * Climb again -> roof
+        raise steps
+    == roof
+    The city lies below.
+    """
+
+  with_story(source, () => {
+    expect run_command("story") == refusal(1, """
+      story:7: can't raise 'steps', which is already '1'
+      A reader gets there by these choices:
+        foot: Climb
+      """)
+  })
+}
+
 test "a mistake names its line, and the way there if that matters" with scenarios {
   with_story("== a\n* Go -> b", () => {
     expect run_command("story") == refusal(1, "story:2: there's no scene called 'b'")
