@@ -1,9 +1,10 @@
 // These tests run the real main on a simulated machine.
 import server/scenarios { CommandResult, check_all_or_nothing, read_file, run_command, write_file }
 import ./model/accounts
+import ./model/memory
 import ./model/numbers
 import ./model/reader
-import ./model/tales { Tale }
+import ./model/tales { Action, Choice, Scene, Tale, Variable }
 import ./model/writer
 
 const knock = """
@@ -385,19 +386,70 @@ test "spare spaces of any kind change nothing, in a book, a report or a refusal"
 
 test "a sound story gets a book exactly when its situations are within the limit" with scenarios {
   set_time_limit(120s)
+  var with_forgetting = 0
   with_story(
     "",
-    () => for tale in writer.sound_tales(100) {
+    () => for tale in writer.sound_tales(600) {
       write_file("story", tale.source())
-      count = tale.distances().size
+      count = memory.situations(tale).size
+      if count < tale.distances().size { with_forgetting += 1 }
       enough = run_command("story --limit {count}")
       expect enough.exit_code == 0 and enough.stderr.contains(", {count} situation")
       if count == 1 { continue }
       short = run_command("story --limit {count - 1}")
       expect short.exit_code == 1 and short.stdout == ""
       expect short.stderr.starts_with("turnto: the story has more than {count - 1} situation")
+      expect names_only_needed_variables(short.stderr, tale)
     },
   )
+
+  expect with_forgetting > 50
+}
+
+fn names_only_needed_variables(message: Str, tale: Tale) -> Bool {
+  (before, some(names)) =
+    message.lines()[1].cut_text("' has the most, which differ in ") else return true
+
+  scene = before.trim_prefix("So far 's").to_int() else panic("that isn't a scene")
+  needed = memory.needed_at(tale, scene).map(variable => tale.variables[variable].name)
+  names.trim_suffix(".").split_text(", ").all(name => needed.has(name))
+}
+
+// This doesn't go by the rule for what's needed, so it can catch a mistake that the model repeats.
+test "a variable that's finished with in the first scene adds no situation later" with scenarios {
+  set_time_limit(120s)
+  with_story(
+    "",
+    () => for tale in writer.sound_tales(100) {
+      var prefaced = copy tale
+      add_preface(edit prefaced)
+      write_file("story", prefaced.source())
+      plain = run_command("story")
+      for edit scene in prefaced.scenes {
+        for pick, edit choice in scene.choices {
+          done = tale.variables.size
+          choice.actions.push(Action { variable: done, verb: :set(pick % 2), check: none })
+        }
+      }
+
+      write_file("story", prefaced.source())
+      expect plain.exit_code == 0 and totals(run_command("story")) == totals(plain)
+    },
+  )
+}
+
+fn totals(ran: CommandResult) -> List<Text> {
+  ran.stderr.lines().filter(line => line.contains(" situation")).map(line => "{line}")
+}
+
+// Adds a last variable, and a first scene that shows it and that nothing leads back to.
+fn add_preface(edit tale: Tale) {
+  onward = Choice { label: [], gate: none, actions: [], target: 0 }
+  tale.scenes.insert(0, Scene { text: [:value(tale.variables.size)], choices: [onward] })
+  tale.variables.push(Variable { name: "done", values: ["no", "yes"] })
+  for edit scene in tale.scenes {
+    for edit choice in scene.choices { choice.target += 1 }
+  }
 }
 
 // Several choices can have the same label, so this follows them all.

@@ -1,7 +1,8 @@
 // Works out what each variable costs from a printed book, by comparing every pair of states. The
 // rules are those in README.md and NOTES.md.
+import ./memory
 import ./reader { Edition }
-import ./tales { Check, Part, Scene, State, Tale }
+import ./tales { State, Tale }
 
 pub data Charge { variable: Text, passages: Int, lines: Int, worst_scene: Text? }
 
@@ -74,7 +75,7 @@ fn confused(copies: Map<State, Int>, known: [Int]) -> Set<(Int, Int)> {
 fn needed_variables(tale: Tale, scene: Int, copies: Map<State, Int>) -> List<Int> {
   var needed = List<Int>()
   for variable in 0..tale.variables.size {
-    if may_be_read(tale, scene, variable) { needed.push(variable) }
+    if memory.may_be_consulted(tale, scene, variable) { needed.push(variable) }
   }
 
   for variable in needed.reversed() {
@@ -83,50 +84,4 @@ fn needed_variables(tale: Tale, scene: Int, copies: Map<State, Int>) -> List<Int
   }
 
   needed
-}
-
-fn may_be_read(tale: Tale, start: Int, variable: Int) -> Bool {
-  var seen = Set<Int>(), waiting: List<Int> = [start]
-  while waiting.pop() is some(scene) {
-    if not seen.add(scene) { continue }
-    for choice in tale.scenes[scene].choices {
-      certain = choice.actions.filter(action => action.check is none and action.verb is :set(_))
-      if certain.all(action => action.variable != variable) { waiting.push(choice.target) }
-    }
-  }
-
-  seen.any(scene => read_in_scene(tale.scenes[scene]).has(variable))
-}
-
-fn read_in_scene(scene: Scene) -> List<Int> {
-  read_in_parts(scene.text) + scene.choices.flat_map(choice => {
-    read_in_parts(choice.label)
-      + read_in_check(choice.gate)
-      + choice.actions.flat_map(action => read_in_check(action.check))
-  })
-}
-
-fn read_in_parts(parts: [Part]) -> List<Int> {
-  var found = List<Int>()
-  for part in parts {
-    match part {
-      :phrase(_) => {}
-      :value(variable) => found.push(variable)
-      :fork(arms, otherwise) => {
-        for arm in arms { found += read_in_check(arm.check) + read_in_parts(arm.parts) }
-        found += read_in_parts(otherwise)
-      }
-    }
-  }
-
-  found
-}
-
-fn read_in_check(check: Check?) -> List<Int> {
-  match check {
-    none => []
-    some(:flag(variable)) | some(:compare(variable, _, _)) => [variable]
-    some(:negated(inner)) => read_in_check(inner)
-    some(:both(a, b)) | some(:either(a, b)) => read_in_check(a) + read_in_check(b)
-  }
 }
