@@ -1,7 +1,8 @@
 // Works out what each variable costs: the copies of scenes that could go if it were forgotten.
-import graph { Graph, UnionFind }
+import graph { UnionFind }
+import ./needs
 import ./play { Situation }
-import ./story { Choice, Condition, Piece, Scene, Story, Value, always_true }
+import ./story { Story, Value }
 
 pub data Cost { variable: Text, passages: Int, lines: Int, worst_scene: Text? }
 
@@ -142,12 +143,12 @@ fn forgetting(take values: List<Value>, variable: Size) -> List<Value> {
   values
 }
 
-// A variable that can't be read again is left out, or it could be charged for one that moves with
-// it.
+// A variable that can't be consulted again is left out, or it could be charged for one that moves
+// with it.
 fn copies_by_scene(tale: Story, situations: [Situation], passage_of: [Size]) -> List<Copies> {
   var scenes = List.filled(tale.scenes.size, Copies { deciding: [], passages: Map() })
-  for variable in 0..tale.variables.size {
-    for scene, is_live in may_be_read_from(tale, variable) {
+  for variable, by_scene in needs.where_consulted(tale) {
+    for scene, is_live in by_scene {
       if is_live { scenes[scene].deciding.push(variable) }
     }
   }
@@ -160,49 +161,4 @@ fn copies_by_scene(tale: Story, situations: [Situation], passage_of: [Size]) -> 
   }
 
   scenes
-}
-
-// For each scene, whether the story can go on to read the variable before setting it again.
-fn may_be_read_from(tale: Story, variable: Size) -> List<Bool> {
-  keeping = Graph.of(tale.scenes, (edit edges, scene) => {
-    for choice in scene.choices {
-      if not overwrites(choice, variable) { edges.add(choice.target) }
-    }
-  })
-
-  keeping.ancestors(tale.scenes.map(scene => scene_reads(scene, variable)))
-}
-
-fn overwrites(choice: Choice, variable: Size) -> Bool {
-  choice.effects.any(effect => {
-    effect.variable == variable and effect.change is :set(_) and effect.condition == always_true
-  })
-}
-
-fn scene_reads(scene: Scene, variable: Size) -> Bool {
-  text_reads(scene.text, variable) or scene.choices.any(choice => choice_reads(choice, variable))
-}
-
-fn choice_reads(choice: Choice, variable: Size) -> Bool {
-  text_reads(choice.label, variable)
-    or condition_reads(choice.condition, variable)
-    or choice.effects.any(effect => condition_reads(effect.condition, variable))
-}
-
-fn text_reads(pieces: [Piece], variable: Size) -> Bool {
-  pieces.any(piece => match piece {
-    :words(_) => false
-    :value_of(shown) => shown == variable
-    :first_of(branches) => branches.any(branch => {
-      condition_reads(branch.condition, variable) or text_reads(branch.pieces, variable)
-    })
-  })
-}
-
-fn condition_reads(condition: Condition, variable: Size) -> Bool {
-  match condition {
-    :between(tested, _, _) => tested == variable
-    :opposite(inner) => condition_reads(inner, variable)
-    :all_of(parts) | :any_of(parts) => parts.any(part => condition_reads(part, variable))
-  }
 }

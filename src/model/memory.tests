@@ -55,7 +55,10 @@ fn named_in_parts(parts: [Part]) -> List<Int> {
       :phrase(_) => {}
       :value(variable) => found.push(variable)
       :fork(arms, otherwise) => {
-        for arm in arms { found += named_in_check(arm.check) + named_in_parts(arm.parts) }
+        for arm in arms {
+          found += named_in_check(arm.check) + named_in_parts(arm.parts)
+        }
+
         found += named_in_parts(otherwise)
       }
     }
