@@ -1,27 +1,24 @@
 # Notes
 
 ## Open questions
-- **What do the writers' stories look like today?** SPEC.md names no format, so the program has a
-  small one of its own. Stories in Twine or Ink would have to be converted.
-- **What is a page?** The reader turns to a passage's number, as in a gamebook, and several passages
-  can share a sheet. Pages are only counted to say what the book and its variables cost.
-- **Should the limit count variables that the story is done with?** It does, so twenty yes-or-no
-  forks in a row are refused at the default, even if their book would have 41 passages. The writer
-  is told to set such variables back. The program could forget them for her.
-- **Who pays for copies that two variables only make together?** The one that's declared first does,
-  though cutting it alone may save little. They could share the cost, or be listed as a pair.
+There are none.
 
 ## Rules that must always hold
-1. Whatever choices I make, the book reads just as the original story does.
+1. Whatever choices I make, the book reads just as the original story does, in which nothing is ever
+   forgotten.
 2. Two passages become one only if their text and all that can follow them agree.
 3. Every number that I'm told to turn to is a passage in the book.
 4. I can reach every passage, starting from passage 1.
 5. We never pay to print two passages that read alike from there on.
 6. A story with more situations than the limit is refused. We never get part of a book.
 7. No book has a typed "turn to 12" in it.
+8. A variable that the story is done with never counts against the limit.
 
 ## Other rules
-- The limit counts situations before they're merged.
+- The reader turns to a passage's number, and several passages can share a sheet. Pages are only
+  counted to say what the book and its variables cost.
+- The limit counts situations before they're merged. A story that's over it is told which scene has
+  the most so far, and which needed variables differ there.
 - Passages read alike only if their choices are in the same order. Different scenes can merge.
 - A line ends at any of Unicode's line breaks, such as a word processor's soft return or page break,
   and each counts toward the line numbers in messages.
@@ -47,6 +44,7 @@
 - Among copies that differ only by one variable, it's charged for all but the longest. If forgetting
   it would save more once the variables declared after it were forgotten, it's charged that instead.
   So where variables change together, always or mostly, the one that's declared first pays.
+  One that will only be raised or lowered from there on isn't charged, though it's needed.
 - The wrapped layout is 64 columns wide, title included. A word is never split, so a very long one
   sticks out.
 - Pages are counted in the wrapped layout, even with `--no-wrap`.

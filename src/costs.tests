@@ -72,6 +72,12 @@ test "raising a variable doesn't forget what it was, as setting it does" {
     == ["n 2 14", "a 0 0", "b 0 0"]
 }
 
+test "a variable that's needed only because it's raised isn't charged for one that moves with it" {
+  first = "variable n: 0, 1, 2\nvariable hat: no, yes\n== one\n* No -> two\n* Yes -> two\nraise n\n"
+  expect costs_in(first + "set hat to yes\n== two\n\{hat}\n-> last\nraise n\n== last")
+    == ["hat 1 7", "a 0 0", "b 0 0", "n 0 0"]
+}
+
 // These hold whatever rule shares the cost out, so they can catch a mistake that the model repeats.
 test "a copied scene is always charged for, and never to a variable that doesn't change" {
   for model in writer.sound_tales(300) {
@@ -83,7 +89,7 @@ test "a copied scene is always charged for, and never to a variable that doesn't
     has_copies = copies.size > Set.of(situations.map(situation => situation.scene)).size
     expect made.costs.any(cost => cost.lines > 0) == has_copies
     for at, variable in tale.variables {
-      if situations.all(situation => situation.values[at] == variable.start) {
+      if model.distances().all((state, _) => state.values[at] == variable.start) {
         expect made.costs.has(Cost {
           variable: variable.name,
           passages: 0,

@@ -1,8 +1,10 @@
 // Follows every choice of a story, and makes a draft that has a passage for each situation.
+// Each variable is forgotten wherever it isn't needed.
 part proofs/explore, proofs/refusals
 
 import ./book { Book, Passage, Route }
 import ./meaning { Listing, can_reach }
+import ./needs
 import ./play { Situation, Wording }
 import ./story { Mistake, Story }
 
@@ -38,7 +40,9 @@ pub fn explore(story: Story, limit: Limit) -> Exploration {
   }
 
   var found = Set<Situation>(), wordings = Set<Frozen<Wording>>(), passages = List<Passage>()
-  start = play.opening(story)
+  needed = needs.where_needed(story)
+  var start = play.opening(story)
+  needs.forget(edit start, needed)
   found.add(start)
   while passages.size < found.size {
     invariant every situation in found.keys() { can_reach(story, situation) }
@@ -51,10 +55,11 @@ pub fn explore(story: Story, limit: Limit) -> Exploration {
     invariant every position in 1..found.size { follows_earlier(passages, position) }
 
     spec known = found.keys()
-    shown = play.view(story, found.key_at(passages.size)) catch Mistake(mistake) {
+    var shown = play.view(story, found.key_at(passages.size)) catch Mistake(mistake) {
       fail Stuck { mistake, steps: steps_to(passages.size, story, found, passages) }
     }
 
+    for edit next in shown.next { needs.forget(edit next, needed) }
     prove every pick, next in shown.next { can_reach(story, next) } by {
       outcome_is_reached(story, known[passages.size], pick, next)
     }

@@ -45,7 +45,7 @@ const ferry: [u8] = embed "../examples/last-ferry.story"
 test "the example in README.md" with scenarios {
   with_story(ferry, () => {
     expect run_command("story -o book").stderr.lines() == [
-      "9 scenes, 54 situations, 29 passages, about 6.8 pages.",
+      "9 scenes, 30 situations, 29 passages, about 6.8 pages.",
       "",
       "Variable  Extra pages  Extra passages  Most copied scene",
       "opened            2.3              10  road",
@@ -173,10 +173,13 @@ test "over the limit, nothing is printed or saved" with scenarios {
 
 test "over the limit, the writer is told where the situations multiply" with scenarios {
   with_story(
-    "variable hat: no, yes\nvariable n: 0, 1, 2\n== a\n-> a\nraise n if n is not 2",
+    "variable hat: no, yes\nvariable n: 0, 1, 2\n== a\n-> a\nraise n if n is not 2\nset hat to yes",
     () => {
-      expect run_command("story --limit 2").stderr.lines()[1]
-        == "So far 'a' has the most, which differ in n."
+      expect run_command("story --limit 2") == refusal(1, """
+        the story has more than 2 situations.
+        So far 'a' has the most, which differ in n.
+        Raise --limit, or give the story less to remember at one time.
+        """)
     },
   )
 }
@@ -331,7 +334,7 @@ test "the printed book reads as the story does, and has no passage to spare" wit
       expect Set.of(found_at.values()) == Set.of(edition.entries.keys())
       expect edition.alike_pairs().all(((a, b)) => a == b)
       if edition.entries.size > tale.scenes.size { with_copies += 1 }
-      if edition.entries.size < found_at.size { with_merges += 1 }
+      if edition.entries.size < memory.situations(tale).size { with_merges += 1 }
       if printed.contains("folded,\nas she said") { with_wrapped_text += 1 }
       if printed.contains("almond\n    tree") { with_wrapped_label += 1 }
     },

@@ -8,13 +8,17 @@ fn merged_texts(later_scenes: Str) -> List<Text> {
   merge(draft).book.passages.map(passage => passage.wording.text)
 }
 
+// This shows nothing, but keeps `kind` from being forgotten before the copies are made.
+const glance = `{if kind}{end}`
+
 test "a scene is copied while memory matters, and not afterward" {
-  expect merged_texts("== a\nRoad\n-> b\n== b\n\{if kind}Smile\{else}Frown\{end}\n-> c\n== c\nHome")
+  face = `{if kind}Smile{else}Frown{end}`
+  expect merged_texts("== a\nRoad\n-> b\n== b\n{face}\n-> c\n== c\nHome{each("", glance)}")
     == ["Start", "Road", "Road", "Smile", "Frown", "Home"]
 }
 
 test "copies of a loop merge" {
-  expect merged_texts("== a\nLeft\n-> b\n== b\nRight\n-> a") == ["Start", "Left", "Right"]
+  expect merged_texts("== a\nLeft\n-> b\n== b\nRight{glance}\n-> a") == ["Start", "Left", "Right"]
 }
 
 test "copies stay apart if only a label differs, or only what's on offer" {

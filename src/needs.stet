@@ -1,8 +1,25 @@
 // Works out where a variable's value can still matter, from the story as it's written.
+import ./play { Situation }
 import ./story { Choice, Condition, Piece, Scene, Story, always_true }
 
-// For each variable and then each scene, whether the story can go on to show or test the variable
-// before setting it again.
+// For each variable and then each scene, whether the story can go on to read the variable before
+// setting it again. Raising or lowering it counts, since that could take it past its end.
+pub fn where_needed(story: Story) -> List<List<Bool>> {
+  entrances = entrances_to_each(story)
+  List.filled_by(story.variables.size, variable => {
+    reads = story.scenes.map(scene => scene_consults(scene, variable) or moves(scene, variable))
+    carry_back(story, entrances, variable, reads)
+  })
+}
+
+// Puts each variable that isn't needed at its first value, so that it tells no situations apart.
+pub fn forget(edit situation: Situation, needed: [List<Bool>]) {
+  for variable, by_scene in needed {
+    if not by_scene[situation.scene] { situation.values[variable] = 0 }
+  }
+}
+
+// Like `where_needed`, but only showing or testing a variable counts, as only that can cost pages.
 pub fn where_consulted(story: Story) -> List<List<Bool>> {
   entrances = entrances_to_each(story)
   List.filled_by(story.variables.size, variable => {
@@ -51,6 +68,12 @@ fn carry_back(
 fn overwrites(choice: Choice, variable: Size) -> Bool {
   choice.effects.any(effect => {
     effect.variable == variable and effect.change is :set(_) and effect.condition == always_true
+  })
+}
+
+fn moves(scene: Scene, variable: Size) -> Bool {
+  scene.choices.any(choice => {
+    choice.effects.any(effect => effect.variable == variable and effect.change is :raise | :lower)
   })
 }
 

@@ -52,5 +52,5 @@ pub fn excess_text(excess: TooManySituations) -> Text {
     )
   }
 
-  text + "Raise --limit, or set each variable back to one value once the story is done with it."
+  text + "Raise --limit, or give the story less to remember at one time."
 }

@@ -1,5 +1,5 @@
 #!/bin/sh
-# Runs the built program on two stories that have about as many situations as the limit allows.
+# Runs the built program on stories that have about as many situations as the limit allows.
 set -eu
 
 # A clock with a million readings, of which only the last looks different. Nothing can merge, and
@@ -40,23 +40,30 @@ awk '
   }
 ' book
 
-# A row of forks that each set a flag, and an ending that reads only the first flag.
+# A row of $1 forks that each set a flag, and an ending that shows only the first flag. It also
+# tests the first $2 flags, to no effect, so that those can't be forgotten.
 forks() {
   for n in $(seq "$1"); do echo "variable v$n: no, yes"; done
   for n in $(seq "$1"); do
     printf '%s\n' "== s$n" "Fork $n." "* No -> s$((n + 1))" "* Yes -> s$((n + 1))" "set v$n to yes"
   done
   printf '%s\n' "== s$(($1 + 1))" 'You said {v1}.'
+  for n in $(seq "$2"); do echo "{if v$n}{end}"; done
 }
 
-forks 18 > wide
+forks 18 18 > wide
 "$PROGRAM" wide -o book 2> report
 grep -q '524,287 situations, 37 passages' report
 grep -Eq '^v1 +[0-9.]+ +18 ' report
 
-forks 40 > huge
+forks 40 40 > huge
 code=0
 "$PROGRAM" huge > book 2> report || code=$?
 test "$code" = 1
 test ! -s book
 grep -q 'more than 1,000,000 situations' report
+
+# The other flags are never read, so they don't count.
+forks 2000 1 > long
+"$PROGRAM" long -o book 2> report
+grep -q '4,001 situations, 4,001 passages' report
