@@ -134,7 +134,8 @@ pub spec fn is_sound(story: Story) -> Bool {
   }
 }
 
-// Readers can reach no more than `limit` different situations.
+// Readers can reach no more than `limit` situations that differ in their scene or in a variable
+// that's needed there.
 pub spec fn is_within(story: Story, limit: Int) -> Bool {
   any listing: Listing {
     listing.situations.size <= limit and lists_all(story, listing.situations)
@@ -145,6 +146,76 @@ pub spec data Listing { situations: List<Situation> }
 
 pub spec fn lists_all(story: Story, listed: [Situation]) -> Bool {
   every situation: Situation {
-    if can_reach(story, situation) { listed.has(situation) }
+    if can_reach(story, situation) { listed.has(remembered(story, situation)) }
+  }
+}
+
+// The rest says which variables are needed. That's only for the limit: above, what a reader sees is
+// worked out with nothing forgotten.
+
+pub spec fn remembered(story: Story, situation: Situation) -> Situation {
+  values = range_list(0, situation.values.size).map(variable => {
+    if is_needed(story, situation.scene, variable) { situation.values[variable] } else { Value(0) }
+  })
+
+  Situation { scene: situation.scene, values }
+}
+
+pub spec fn is_needed(story: Story, scene: Size, variable: Int) -> Bool {
+  any route: Route { is_read_after(story, scene, variable, route.picks) }
+}
+
+// These choices lead from the scene to one that reads the variable, and none of them overwrites it.
+// They're positions among the choices as written, whether or not those are on offer.
+pub spec fn is_read_after(story: Story, scene: Size, variable: Int, picks: [Int]) -> Bool {
+  here = story.scenes.get(scene) else return false
+  pick = picks.first() else return reads(here, variable)
+  choice = here.choices.get(pick) else return false
+  not overwrites(choice.effects, variable)
+    and is_read_after(story, choice.target, variable, picks[1..])
+}
+
+// One of them is a `set` with no `if`.
+pub spec fn overwrites(effects: [Effect], variable: Int) -> Bool {
+  any effect in effects {
+    effect.variable == variable
+      and effect.change is :set(_)
+      and effect.condition is :all_of(parts)
+      and parts.size == 0
+  }
+}
+
+pub spec fn reads(scene: Scene, variable: Int) -> Bool {
+  (any piece in scene.text { piece_names(piece, variable) })
+    or any choice in scene.choices { choice_reads(choice, variable) }
+}
+
+pub spec fn choice_reads(choice: Choice, variable: Int) -> Bool {
+  (any piece in choice.label { piece_names(piece, variable) })
+    or condition_names(choice.condition, variable)
+    or any effect in choice.effects { effect_reads(effect, variable) }
+}
+
+pub spec fn effect_reads(effect: Effect, variable: Int) -> Bool {
+  condition_names(effect.condition, variable)
+    or (effect.variable == variable and effect.change is :raise | :lower)
+}
+
+pub spec fn piece_names(piece: Piece, variable: Int) -> Bool {
+  match piece {
+    :words(_) => false
+    :value_of(shown) => shown == variable
+    :first_of(branches) => any branch in branches {
+      condition_names(branch.condition, variable)
+        or any inner in branch.pieces { piece_names(inner, variable) }
+    }
+  }
+}
+
+pub spec fn condition_names(condition: Condition, variable: Int) -> Bool {
+  match condition {
+    :between(tested, _, _) => tested == variable
+    :opposite(inner) => condition_names(inner, variable)
+    :all_of(parts) | :any_of(parts) => any part in parts { condition_names(part, variable) }
   }
 }
