@@ -3,8 +3,8 @@
 part proofs/explore, proofs/refusals
 
 import ./book { Book, Passage, Route }
-import ./meaning { Listing, can_reach }
-import ./needs
+import ./meaning { Listing, remembered }
+import ./needs { remembered_outcome }
 import ./play { Situation, Wording }
 import ./story { Mistake, Story }
 
@@ -43,9 +43,10 @@ pub fn explore(story: Story, limit: Limit) -> Exploration {
   needed = needs.where_needed(story)
   var start = play.opening(story)
   needs.forget(edit start, needed)
+  proof route_is_counted(story, Route { picks: [] })
   found.add(start)
   while passages.size < found.size {
-    invariant every situation in found.keys() { can_reach(story, situation) }
+    invariant every situation in found.keys() { is_counted(story, situation) }
     invariant passages.size <= found.size <= limit and found.keys().get(0) == start
 
     // Each passage so far shows its own situation, which is why the draft reads as the story does.
@@ -55,13 +56,16 @@ pub fn explore(story: Story, limit: Limit) -> Exploration {
     invariant every position in 1..found.size { follows_earlier(passages, position) }
 
     spec known = found.keys()
+    proof mistake_is_real(story, known[passages.size])
     var shown = play.view(story, found.key_at(passages.size)) catch Mistake(mistake) {
       fail Stuck { mistake, steps: steps_to(passages.size, story, found, passages) }
     }
 
+    spec outcomes = shown.next
     for edit next in shown.next { needs.forget(edit next, needed) }
-    prove every pick, next in shown.next { can_reach(story, next) } by {
-      outcome_is_reached(story, known[passages.size], pick, next)
+    prove every pick, next in shown.next { next == remembered(story, outcomes[pick]) }
+    prove every pick, next in shown.next { is_counted(story, next) } by {
+      outcome_is_counted(story, known[passages.size], pick, next)
     }
 
     targets = positions_in(edit found, shown.next)

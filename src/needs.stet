@@ -1,10 +1,10 @@
 // Works out where a variable's value can still matter, from the story as it's written.
-part proofs/needs
+part proofs/needs, proofs/forgetting
 
 import ./book { Route }
 import ./meaning { is_needed, is_read_after }
-import ./play { Situation }
-import ./story { Choice, Condition, Piece, Scene, Story, always_true }
+import ./play { Situation, Wording }
+import ./story { Choice, Condition, Effect, Piece, Scene, Story, Value, always_true }
 
 // For each variable and then each scene, whether the story can go on to read the variable before
 // setting it again. Raising or lowering it counts, since that could take it past its end.

@@ -1,6 +1,10 @@
 // Why a draft reads as its story does, and has no passage that can't be reached.
 part of explore
 
+spec fn remembered_after(story: Story, picks: [Int]) -> Situation? {
+  remembered(story, try meaning.situation_after(story, picks))
+}
+
 spec fn are_positions(positions: [Size], wanted: [Situation], situations: [Situation]) -> Bool {
   positions.size == wanted.size
     and every pick in 0..wanted.size { situations.get(positions[pick]) == wanted[pick] }
@@ -14,7 +18,7 @@ spec fn shows(story: Story, situations: [Situation], passage: Passage, position:
     and passage.targets.size == passage.wording.labels.size
     and every pick, choice in meaning.offered(story, situation) {
       passage.targets[pick] < situations.size
-        and meaning.outcome(story, choice, situation) == situations[passage.targets[pick]]
+        and remembered_outcome(story, choice, situation) == situations[passage.targets[pick]]
     }
 }
 
@@ -57,10 +61,10 @@ proof fn draft_keeps_step(
   picks: [Int],
 ) {
   require 0 < passages.size == situations.size and all_show(story, situations, passages)
-  require meaning.situation_after(story, []) == situations[0]
+  require remembered_after(story, []) == situations[0]
   claim match book.position_after(passages, 0, picks) {
     some(position) =>
-      position < situations.size and meaning.situation_after(story, picks) == situations[position]
+      position < situations.size and remembered_after(story, picks) == situations[position]
     none => meaning.situation_after(story, picks) is none
   }
 
@@ -68,7 +72,12 @@ proof fn draft_keeps_step(
 
   if picks.size > 0 {
     draft_keeps_step(story, situations, passages, picks[..picks.size - 1])
+    if meaning.situation_after(story, picks[..picks.size - 1]) is some(from) {
+      needs.forgetting_is_harmless(story, from)
+    }
   }
+
+  if meaning.situation_after(story, picks) is some(end) { needs.forgetting_is_harmless(story, end) }
 }
 
 proof fn draft_is_whole(story: Story, situations: [Situation], passages: [Passage]) {

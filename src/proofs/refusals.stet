@@ -1,31 +1,81 @@
-// Why the situations that are found are just those that a reader can reach. So a story is refused
-// only for a mistake that she could meet, or for a count that's really over the limit.
+// Why the situations that are found are just what's remembered of those that a reader can reach. So
+// a story is refused only for a mistake that she could meet, or for a count that's really over the
+// limit.
 part of explore
 
-proof fn route_reaches(story: Story, route: Route) {
-  claim if meaning.situation_after(story, route.picks) is some(end) { can_reach(story, end) }
+spec fn is_counted(story: Story, situation: Situation) -> Bool {
+  any route: Route { remembered_after(story, route.picks) == situation }
 }
 
-proof fn outcome_is_reached(story: Story, from: Situation, pick: Int, to: Situation) {
-  require can_reach(story, from)
-  require meaning.offered(story, from).get(pick) is some(choice)
-    and meaning.outcome(story, choice, from) == to
-  claim can_reach(story, to)
+proof fn route_is_counted(story: Story, route: Route) {
+  claim if remembered_after(story, route.picks) is some(end) { is_counted(story, end) }
+}
+
+proof fn route_reaches(story: Story, route: Route) {
+  claim if meaning.situation_after(story, route.picks) is some(end) {
+    meaning.can_reach(story, end)
+  }
+}
+
+proof fn route_keeps_size(story: Story, picks: [Int]) {
+  claim if meaning.situation_after(story, picks) is some(end) {
+    end.values.size == story.variables.size
+  }
+
+  if picks.size > 0 { route_keeps_size(story, picks[..picks.size - 1]) }
+}
+
+proof fn mistake_is_real(story: Story, situation: Situation) {
+  require is_counted(story, situation)
+  claim if meaning.is_sound(story) { not meaning.has_mistake(story, situation) }
+  claim situation.values.size == story.variables.size
 
   prove every route: Route {
-    if meaning.situation_after(story, route.picks) == from { can_reach(story, to) }
+    if remembered_after(story, route.picks) == situation {
+      situation.values.size == story.variables.size
+        and (not meaning.is_sound(story) or not meaning.has_mistake(story, situation))
+    }
   } by {
-    route_reaches(story, Route { picks: route.picks + [pick] })
+    route_reaches(story, route)
+    route_keeps_size(story, route.picks)
+    if meaning.situation_after(story, route.picks) is some(whole) {
+      needs.forgetting_is_harmless(story, whole)
+    }
+  }
+}
+
+proof fn outcome_is_counted(story: Story, from: Situation, pick: Int, to: Situation) {
+  require is_counted(story, from)
+  require meaning.offered(story, from).get(pick) is some(choice)
+    and remembered_outcome(story, choice, from) == to
+  claim is_counted(story, to)
+
+  prove every route: Route {
+    if remembered_after(story, route.picks) == from { is_counted(story, to) }
+  } by {
+    if meaning.situation_after(story, route.picks) is some(whole) {
+      needs.forgetting_is_harmless(story, whole)
+    }
+
+    route_is_counted(story, Route { picks: route.picks + [pick] })
   }
 }
 
 proof fn is_over(story: Story, found: Set<Situation>, limit: Int) {
-  require every situation in found.keys() { can_reach(story, situation) }
+  require every situation in found.keys() { is_counted(story, situation) }
   claim if found.size > limit { not meaning.is_within(story, limit) }
 
   prove every listing: Listing {
     if meaning.lists_all(story, listing.situations) { found.size <= listing.situations.size }
   } by {
+    prove every situation in found.keys() { listing.situations.has(situation) } by {
+      prove every route: Route {
+        if remembered_after(story, route.picks) == situation { listing.situations.has(situation) }
+      } by {
+        route_reaches(story, route)
+      }
+    }
+
     pigeonhole(found.keys(), situation => situation, listing.situations)
   }
 }
@@ -43,14 +93,19 @@ proof fn none_is_missed(
 ) {
   require 0 < passages.size <= limit and passages.size == situations.size
   require all_show(story, situations, passages)
-  require meaning.situation_after(story, []) == situations[0]
+  require remembered_after(story, []) == situations[0]
   claim meaning.lists_all(story, situations)
   claim meaning.is_sound(story) and meaning.is_within(story, limit)
 
   prove every route: Route {
-    if meaning.situation_after(story, route.picks) is some(end) { situations.has(end) }
+    if meaning.situation_after(story, route.picks) is some(end) {
+      situations.has(remembered(story, end)) and not meaning.has_mistake(story, end)
+    }
   } by {
     draft_keeps_step(story, situations, passages, route.picks)
+    if meaning.situation_after(story, route.picks) is some(whole) {
+      needs.forgetting_is_harmless(story, whole)
+    }
   }
 
   // Naming the list saves the prover a long search for it.
