@@ -43,7 +43,6 @@ pub fn explore(story: Story, limit: Limit) -> Exploration {
   needed = needs.where_needed(story)
   var start = play.opening(story)
   needs.forget(edit start, needed)
-  proof route_is_counted(story, Route { picks: [] })
   found.add(start)
   while passages.size < found.size {
     invariant every situation in found.keys() { is_counted(story, situation) }

@@ -31,12 +31,6 @@ fn scenes_needing(story: Story, entrances: [List<Entrance>], variable: Size) -> 
   claim is_need_of(result, story, variable)
 
   reading = story.scenes.map(scene => scene_reads(scene, variable))
-  prove every scene: Size {
-    if reading.get(scene) == true { is_needed(story, scene, variable) }
-  } by {
-    route_needs(story, scene, variable, Route { picks: [] })
-  }
-
   needing = carry_back(story, entrances, variable, reading)
   proof closed_has_all(story, variable, needing)
   needing
@@ -54,7 +48,6 @@ pub fn forget(edit situation: Situation, needed: [List<Bool>]) {
 
   spec whole = situation
   for variable, by_scene in needed {
-    invariant situation.scene == whole.scene and situation.values.size == whole.values.size
     invariant every other, value in situation.values {
       value
         == if other < variable and needed[other].get(whole.scene) == false {
@@ -112,16 +105,14 @@ fn carry_back(
   spec given = is_marked
   var waiting = List<Size>()
   for scene in 0..is_marked.size {
-    invariant every other: Size {
-      waiting.has(other) == (other < scene and is_marked.get(other) == true)
-    }
-
     if is_marked[scene] { waiting.push(scene) }
   }
 
   while waiting.pop() is some(scene) {
     invariant keeps_marks(given, is_marked) and is_closed(story, variable, is_marked, waiting)
     invariant every other in waiting { is_marked.get(other) == true }
+
+    // A new mark comes from an earlier one, which is why no scene is marked without need.
     invariant if are_all_needing(story, variable, given) {
       are_all_needing(story, variable, is_marked)
     }

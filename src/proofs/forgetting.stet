@@ -75,7 +75,6 @@ proof fn same_spelling(story: Story, piece: Piece, a: [Value], b: [Value]) {
     }
 
     if branches.find_where(branch => meaning.is_true(branch.condition, a)) is some(first) {
-      prove branches.find_where(branch => meaning.is_true(branch.condition, b)) == first
       prove every inner in branches[first].pieces {
         meaning.spelled(story, inner, a) == meaning.spelled(story, inner, b)
       } by {
@@ -99,9 +98,6 @@ proof fn same_text(story: Story, pieces: [Piece], a: [Value], b: [Value]) {
   } by {
     same_spelling(story, piece, a, b)
   }
-
-  prove pieces.flat_map(piece => meaning.spelled(story, piece, a))
-    == pieces.flat_map(piece => meaning.spelled(story, piece, b))
 }
 
 // Values that agreed still do afterward, and so do those that were overwritten.
@@ -156,7 +152,5 @@ proof fn same_outcome(story: Story, whole: Situation, pick: Int) {
     } by {
       need_is_carried_back(story, whole.scene, pick, variable)
     }
-
-    prove meaning.remembered(story, x).values == meaning.remembered(story, y).values
   }
 }

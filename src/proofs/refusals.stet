@@ -11,12 +11,6 @@ proof fn route_is_counted(story: Story, route: Route) {
   claim if remembered_after(story, route.picks) is some(end) { is_counted(story, end) }
 }
 
-proof fn route_reaches(story: Story, route: Route) {
-  claim if meaning.situation_after(story, route.picks) is some(end) {
-    meaning.can_reach(story, end)
-  }
-}
-
 proof fn route_keeps_size(story: Story, picks: [Int]) {
   claim if meaning.situation_after(story, picks) is some(end) {
     end.values.size == story.variables.size
@@ -36,7 +30,6 @@ proof fn mistake_is_real(story: Story, situation: Situation) {
         and (not meaning.is_sound(story) or not meaning.has_mistake(story, situation))
     }
   } by {
-    route_reaches(story, route)
     route_keeps_size(story, route.picks)
     if meaning.situation_after(story, route.picks) is some(whole) {
       needs.forgetting_is_harmless(story, whole)
@@ -68,14 +61,6 @@ proof fn is_over(story: Story, found: Set<Situation>, limit: Int) {
   prove every listing: Listing {
     if meaning.lists_all(story, listing.situations) { found.size <= listing.situations.size }
   } by {
-    prove every situation in found.keys() { listing.situations.has(situation) } by {
-      prove every route: Route {
-        if remembered_after(story, route.picks) == situation { listing.situations.has(situation) }
-      } by {
-        route_reaches(story, route)
-      }
-    }
-
     pigeonhole(found.keys(), situation => situation, listing.situations)
   }
 }
