@@ -40,7 +40,7 @@ There are none.
 - These get a warning, and the book is still made: a scene that can't be reached or a choice that's
   never on offer (both are left out), and a situation with no way to an ending.
 - A typed number is refused at the line of its scene's heading, its choice or the title. Of several,
-  the first in the file is named. Capitals and invisible characters don't hide one.
+  the first in the file is named. Capitals and invisible characters don't hide a "turn to 12".
 - Among copies that differ only by one variable, it's charged for all but the longest. If forgetting
   it would save more once the variables declared after it were forgotten, it's charged that instead.
   So where variables change together, always or mostly, the one that's declared first pays.
