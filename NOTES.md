@@ -13,10 +13,13 @@ There are none.
 6. A story with more situations than the limit is refused. We never get part of a book.
 7. No book has a typed "turn to 12" in it.
 8. A variable that the story is done with never counts against the limit.
+9. In a paged book, no choice leads to another passage that's on a spread with its own.
+10. Paging loses and repeats nothing, so rules 1 to 7 hold for a paged book too.
+11. No page has more lines than `--lines` allows.
 
 ## Other rules
-- The reader turns to a passage's number, and several passages can share a sheet. Pages are only
-  counted to say what the book and its variables cost.
+- The reader turns to a passage's number, and several passages can share a sheet. Without
+  `--paged`, pages are only counted to say what the book and its variables cost.
 - The limit counts situations before they're merged. A story that's over it is told which scene has
   the most so far, and which needed variables differ there.
 - Passages read alike only if their choices are in the same order. Different scenes can merge.
@@ -48,4 +51,11 @@ There are none.
 - The wrapped layout is 64 columns wide, title included. A word is never split, so a very long one
   sticks out.
 - Pages are counted in the wrapped layout, even with `--no-wrap`.
+- With `--paged`, a variable is still charged for its passages' own lines and the gaps below them,
+  and not for running heads or for what's left blank.
+- A passage whose opening doesn't fit on a right-hand page can come next even if it's linked to one
+  there, since its heading falls on a new spread.
+- A `title:` with no words still takes pages 1 and 2, and both are blank.
+- Only what a reader could be shown has to fit on a page. Where scenes that need the most lines have
+  merged, the first in the file is named. Any other reason to refuse the story is given first.
 - `--out` replaces its file all at once or not at all, and is refused if it names the story.
