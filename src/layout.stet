@@ -56,6 +56,12 @@ fn add_choices(edit text: Text, passage: Passage, style: Style) {
 
 pub fn line_count(passage: Passage) -> Size { passage_text(passage, 0, :wrapped).count("\n") }
 
+// It names the first and last passages on a page, at the page's outer edge.
+pub fn running_head(first: Size, last: Size, is_right_hand: Bool) -> Text {
+  span = if first == last { "{number(first)}" } else { "{number(first)}–{number(last)}" }
+  if is_right_hand { span.pad_start(columns) } else { span }
+}
+
 fn number(position: Size) -> Int { position + 1 }
 
 fn choice_text(label: Str, destination: Int, style: Style) -> Text {

@@ -49,3 +49,7 @@ test "unwrapped text has a line for each paragraph and choice" {
 }
 
 expect choice_text("o".repeat(70), 2, :wrapped) == "  * {"o".repeat(70)} . turn to 2"
+
+expect running_head(11, 13, is_right_hand: false) == "12–14"
+expect running_head(11, 13, is_right_hand: true) == " ".repeat(59) + "12–14"
+expect running_head(11, 11, is_right_hand: true) == " ".repeat(62) + "12"

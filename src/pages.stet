@@ -1,0 +1,65 @@
+// Sets passages in pages. Pages are counted from 0 here, at the right-hand page that passage 1
+// begins. A title and the blank page after it come before that, and don't change the spreads.
+import ./blocks { Block }
+import ./book { Passage }
+import ./layout
+
+// The most lines on a page.
+pub type Length = Int where 10 <= it <= 200
+
+// A blank page has no blocks.
+pub type Page = List<Block>
+
+// Lines that have to stay together don't fit on a page.
+pub data TooTall {}
+
+const head_lines = 2  // The running head, and the blank line below it.
+
+// Keeps the passages in the order given.
+pub fn set(passages: [Passage], length: Length) -> List<Page> {
+  var setter = Setter(length)
+  for position in 0..passages.size { setter.add_passage(passages, position) }
+
+  setter.finish()
+}
+
+// The shortest page that can take the block.
+pub fn lines_needed(block: Block) -> Int { head_lines + block.height() }
+
+// `used` counts the lines of `page` so far, with its head and the gap below its last block.
+type Setter { length: Length, done: List<Page> = [], page: Page = [], used: Int = head_lines }
+
+fn Setter.new(length: Length) -> Setter { Setter { length } }
+
+fn Setter.add_passage(edit self, passages: [Passage], position: Size) {
+  for block in blocks.cut(passages[position], position) { @add(block) }
+}
+
+fn Setter.add(edit self, take block: Block) {
+  if lines_needed(block) > @length { fail TooTall {} }
+  if not @has_room_for(block) { @turn_page() }
+  @used += block.height() + block.gap
+  @page.push(block)
+}
+
+fn Setter.has_room_for(self, block: Block) -> Bool { @used + block.height() <= @length }
+
+fn Setter.turn_page(edit self) {
+  @done.push(replace(edit @page, []))
+  @used = head_lines
+}
+
+fn Setter.finish(take self) -> List<Page> {
+  @turn_page()
+  @done
+}
+
+fn is_right_hand(index: Size) -> Bool { index % 2 == 0 }
+
+pub fn page_text(page: [Block], index: Size) -> Text {
+  last = page.last() else return ""
+  var text = layout.running_head(page[0].position, last.position, is_right_hand(index)) + "\n\n"
+  for block in page[..page.size - 1] { text.add(block.text + "\n".repeat(block.gap)) }
+
+  text + last.text
+}

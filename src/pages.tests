@@ -1,0 +1,41 @@
+import ./play { Wording }
+
+fn passage_of(text: Str, targets: List<Size> = []) -> Passage {
+  Passage { wording: Frozen.of(Wording { text, labels: targets.map(_ => "Go") }), targets }
+}
+
+// Each page's lines, without their margins or dots.
+fn set_out(passages: [Passage], length: Length) -> List<Text> {
+  pages = set(passages, length)
+  List.filled_by(pages.size, index => {
+    page_text(pages[index], index).lines().map(line => line.cut_text(" ..").0.trim()).join("|")
+  })
+}
+
+test "a page takes as much as fits, and blank lines at a break are dropped" {
+  endings = [passage_of("A"), passage_of("B")]
+  expect set_out(endings, 14) == ["1–2||— 1 —||A||THE END|||— 2 —||B||THE END"]
+  expect set_out(endings, 13) == ["1||— 1 —||A||THE END", "2||— 2 —||B||THE END"]
+}
+
+test "a passage may run over several pages, and is in the head of each" {
+  expect set_out([passage_of("A\nB\nC\nD\nE\nF\nG\nH\nI\nJ\nK"), passage_of("Y\nZ")], 10) == [
+    "1||— 1 —||A||B||C",
+    "1||D||E||F||G",
+    "1||H||I||J",
+    "1–2||K||THE END|||— 2 —||Y",
+    "2||Z||THE END",
+  ]
+}
+
+test "the head is on the right of the first page, and on the left of the next" {
+  page = blocks.cut(passage_of("A"), 0)
+  expect page_text(page, 0).starts_with(" ".repeat(63) + "1\n\n")
+  expect page_text(page, 1).starts_with("1\n\n")
+}
+
+test "lines that stay together have to fit below the head" {
+  doors = [passage_of("Doors.", List.filled(6, Size(0)))]
+  expect set(doors, 12).size == 1
+  expect set(doors, 11) fails TooTall {}
+}
