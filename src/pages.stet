@@ -15,7 +15,8 @@ pub data TooTall {}
 
 const head_lines = 2  // The running head, and the blank line below it.
 
-// Keeps the passages in the order given.
+// Keeps the passages in the order given. One that's linked to another on the spread where its
+// heading would fall begins the next spread.
 pub fn set(passages: [Passage], length: Length) -> List<Page> {
   var setter = Setter(length)
   for position in 0..passages.size { setter.add_passage(passages, position) }
@@ -26,25 +27,40 @@ pub fn set(passages: [Passage], length: Length) -> List<Page> {
 // The shortest page that can take the block.
 pub fn lines_needed(block: Block) -> Int { head_lines + block.height() }
 
-// `used` counts the lines of `page` so far, with its head and the gap below its last block.
-type Setter { length: Length, done: List<Page> = [], page: Page = [], used: Int = head_lines }
+type Setter {
+  length: Length,
+  done: List<Page> = [],
+  page: Page = [],
+  used: Int = head_lines,    // The lines of `page` so far, with the gap below its last block.
+  in_view: List<Size> = [],  // The passages on its spread so far.
+}
 
 fn Setter.new(length: Length) -> Setter { Setter { length } }
 
 fn Setter.add_passage(edit self, passages: [Passage], position: Size) {
-  for block in blocks.cut(passages[position], position) { @add(block) }
+  for block in blocks.cut(passages[position], position) { @add(passages, block) }
 }
 
-fn Setter.add(edit self, take block: Block) {
+fn Setter.add(edit self, passages: [Passage], take block: Block) {
   if lines_needed(block) > @length { fail TooTall {} }
-  if not @has_room_for(block) { @turn_page() }
+  if not @has_room_for(block.height()) { @turn_page() }
+  while @has_link_in_view(passages, block.position) { @turn_page() }
   @used += block.height() + block.gap
+  @in_view.push_unique(block.position)
   @page.push(block)
 }
 
-fn Setter.has_room_for(self, block: Block) -> Bool { @used + block.height() <= @length }
+fn Setter.has_room_for(self, height: Size) -> Bool { @used + height <= @length }
+
+fn Setter.has_link_in_view(self, passages: [Passage], position: Size) -> Bool {
+  @in_view.any(other => {
+    other != position
+      and (passages[other].targets.has(position) or passages[position].targets.has(other))
+  })
+}
 
 fn Setter.turn_page(edit self) {
+  if is_right_hand(@done.size) { @in_view.clear() }
   @done.push(replace(edit @page, []))
   @used = head_lines
 }

@@ -39,3 +39,27 @@ test "lines that stay together have to fit below the head" {
   expect set(doors, 12).size == 1
   expect set(doors, 11) fails TooTall {}
 }
+
+fn heads(passages: [Passage], length: Length) -> List<Text> {
+  set_out(passages, length).map(page => "{page.cut('|').0}")
+}
+
+test "linked passages never share a spread, whichever leads to the other" {
+  chain = [passage_of("A", [1]), passage_of("B", [2]), passage_of("C")]
+  expect heads(chain, 40) == ["1", "2", "", "3"]
+  expect heads([passage_of("A"), passage_of("B", [0])], 40) == ["1", "2"]
+}
+
+test "a link to the facing page counts, and one to the page overleaf doesn't" {
+  (a, b) = (passage_of("A"), passage_of("B"))
+  expect heads([a, b, passage_of("C", [1])], 10) == ["1", "2", "", "3"]
+  expect heads([a, b, passage_of("C", [0])], 10) == ["1", "2", "3"]
+}
+
+test "a passage is on every spread that it runs over" {
+  expect heads([passage_of("A\nB\nC\nD", [1]), passage_of("E")], 10) == ["1", "1", "", "2"]
+}
+
+test "a passage that leads to itself is fine" {
+  expect heads([passage_of("A\nB", [0]), passage_of("C", [1])], 40) == ["1–2"]
+}
