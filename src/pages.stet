@@ -27,7 +27,7 @@ pub fn set(passages: [Passage], length: Length) -> List<Page> {
 // The shortest page that can take the block.
 pub fn lines_needed(block: Block) -> Int { head_lines + block.height() }
 
-type Setter {
+pub type Setter {
   length: Length,
   done: List<Page> = [],
   page: Page = [],
@@ -35,10 +35,17 @@ type Setter {
   in_view: List<Size> = [],  // The passages on its spread so far.
 }
 
-fn Setter.new(length: Length) -> Setter { Setter { length } }
+pub fn Setter.new(length: Length) -> Setter { Setter { length } }
 
-fn Setter.add_passage(edit self, passages: [Passage], position: Size) {
+pub fn Setter.add_passage(edit self, passages: [Passage], position: Size) {
   for block in blocks.cut(passages[position], position) { @add(passages, block) }
+}
+
+// Whether the passage is linked to one on the spread where its heading would fall. `opening` is the
+// height of its first block.
+pub fn Setter.would_spoil(self, passages: [Passage], position: Size, opening: Size) -> Bool {
+  begins_a_spread = is_right_hand(@done.size) and not @has_room_for(opening)
+  not begins_a_spread and @has_link_in_view(passages, position)
 }
 
 fn Setter.add(edit self, passages: [Passage], take block: Block) {

@@ -12,7 +12,19 @@ pub fn shuffle(original: Book, seed: Int) -> Book {
       == wording_after(original.passages, 0, route.picks)
   }
 
-  order = shuffled_order(original.passages.size, seed)
+  reorder(original, shuffled_order(original.passages.size, seed))
+}
+
+// `order` lists the passages' old positions.
+pub fn reorder(original: Book, order: [Size]) -> Book {
+  proved require order.size == original.passages.size and order[0] == 0 and is_order(order)
+  claim result.passages.size == original.passages.size
+  claim if book.are_distinct(original.passages) { book.are_distinct(result.passages) }
+  claim every route: Route {
+    wording_after(result.passages, 0, route.picks)
+      == wording_after(original.passages, 0, route.picks)
+  }
+
   moved_to = inverse(order)
   shuffled = renumber.renumber(original, moved_to, order)
   prove if book.are_distinct(original.passages) { book.are_distinct(shuffled.passages) } by {
@@ -22,7 +34,7 @@ pub fn shuffle(original: Book, seed: Int) -> Book {
   shuffled
 }
 
-spec fn is_order(order: [Size]) -> Bool {
+pub spec fn is_order(order: [Size]) -> Bool {
   (every position in order { position < order.size })
     and (every position in 0..order.size {
       any listed in order { listed == position }
