@@ -21,6 +21,11 @@ pub fn title_text(title: Str, style: Style) -> Text {
   rows.map(row => centered(row, style)).join("\n").trim_end() + "\n\n\n"
 }
 
+// The title without the gap below it. One with no words leaves its page blank.
+pub fn title_page(title: Str) -> Text {
+  if title.is_empty() { "" } else { "{title_text(title, :wrapped).trim_end()}\n" }
+}
+
 // This includes the gap below the passage.
 pub fn passage_text(passage: Passage, position: Size, style: Style) -> Text {
   claim result.bytes == printed_passage(passage, position, style)

@@ -70,7 +70,7 @@ fn run(options: Options) {
       limit == options.limit
         and seed == options.seed
         and io.printed() == layout.printed_book(
-          story.title,
+          story.title?.text,
           made.book.passages,
           if options.no_wrap { :unwrapped } else { :wrapped },
         )
@@ -84,7 +84,7 @@ fn run(options: Options) {
   compiled = compile.compile(tale, options.limit, options.seed)
   typed_numbers.check(tale, compiled.explored, compiled.book)
   write_book(
-    tale.title,
+    tale.title?.text,
     compiled.book,
     if options.no_wrap { :unwrapped } else { :wrapped },
     options,

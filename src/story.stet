@@ -37,8 +37,10 @@ pub data Choice {
 // A scene without choices is an ending.
 pub data Scene { line: Int, name: Text, text: List<Piece>, choices: List<Choice> = [] }
 
+pub data Title { line: Int, text: Text }
+
 // It starts in its first scene.
-pub data Story { title: Text? = none, variables: List<Variable>, scenes: List<Scene> }
+pub data Story { title: Title? = none, variables: List<Variable>, scenes: List<Scene> }
 
 // Something for the writer to mend, at a line of the story's file.
 pub data Mistake { line: Int, message: Text }

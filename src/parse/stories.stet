@@ -1,7 +1,7 @@
 // Reads a story's file: its title and variables, and then its scenes. README.md shows the format.
 import unicode
 import /src/spacing
-import /src/story { Mistake, Scene, Story }
+import /src/story { Mistake, Scene, Story, Title }
 import /src/typed_numbers
 import ./prose { Line }
 import ./scenes { Names }
@@ -87,7 +87,7 @@ fn add_declaration(edit tale: Story, line: Line) {
       fail line.mistake("the title says to turn to a number. Reword it, or spell the number out")
     }
 
-    tale.title = spacing.tidy(title)
+    tale.title = Title { line: line.number, text: spacing.tidy(title) }
   } else {
     fail line.mistake("expected 'title:', 'variable' or a scene's heading, such as '== market'")
   }

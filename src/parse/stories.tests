@@ -32,7 +32,7 @@ fn complaint(file: [u8]) -> Text {
 
 test "reads a story that has every kind of line" {
   tale = parse(sample)
-  expect tale.title == "The Toll"
+  expect tale.title?.text == "The Toll"
   expect tale.scenes.map(scene => scene.name) == ["bridge", "town", "home"]
   expect play.view(tale, play.opening(tale)) == View {
     wording: Wording { text: "A guard holds out his hand.", labels: ["Pay 1", "Swim"] },
@@ -172,5 +172,5 @@ test "a near-instruction is refused at its own line, anywhere in any scene, unti
 test "a title or a label can have any of them" {
   words = each("A → B", "A // B", "set x aside", "only if x")
   tale = parse("title: {words}\nvariable x: no, yes\n== a\n* {words} -> a")
-  expect tale.title == words and play.view(tale, play.opening(tale)).wording.labels == [words]
+  expect tale.title?.text == words and play.view(tale, play.opening(tale)).wording.labels == [words]
 }

@@ -1,0 +1,81 @@
+// From a compiled story to its pages, for --paged.
+import ./blocks
+import ./book { Book }
+import ./compile { Compiled }
+import ./explore { Exploration }
+import ./layout
+import ./ordering
+import ./pages { Page, TooTall }
+import ./play { Wording }
+import ./shuffle
+import ./story { Mistake, Story }
+
+// `front` has the text of the pages before the passages, which are numbered as in `book`.
+pub data Edition { front: List<Text>, book: Book, pages: List<Page> }
+
+pub fn paginate(tale: Story, compiled: Compiled, length: pages.Length) -> Edition {
+  front: List<Text> = if tale.title is some(title) {
+    [layout.title_page(title.text), ""]
+  } else {
+    []
+  }
+
+  {
+    if front.any(page => page.count("\n") > length) { fail TooTall {} }
+    ordered = shuffle.reorder(compiled.book, ordering.page_order(compiled.book.passages, length))
+    Edition { front, pages: pages.set(ordered.passages, length), book: ordered }
+  } catch TooTall(_) {
+    fail refusal(tale, compiled.explored)
+  }
+}
+
+pub fn Edition.page_count(self) -> Int { @front.size + @pages.size }
+
+pub fn Edition.page_text(self, index: Size) -> Text {
+  if index < @front.size { return @front[index] }
+  pages.page_text(@pages[index - @front.size], index - @front.size)
+}
+
+// The lines that a page must have for the title or scene at a line of the story's file.
+data Need { lines: Int, line: Int, name: Text }
+
+// Names the first title or scene that needs the longest page.
+fn refusal(tale: Story, explored: Exploration) -> Mistake {
+  var needs = List<Need>()
+  if tale.title is some(title) {
+    lines = layout.title_page(title.text).count("\n")
+    needs.push(Need { lines, line: title.line, name: "the title" })
+  }
+
+  for scene, lines in lines_by_scene(tale, explored) {
+    needs.push(Need { lines, line: tale.scenes[scene].line, name: "'{tale.scenes[scene].name}'" })
+  }
+
+  most = needs.min_by(need => (-need.lines, need.line)) else panic("a story has a scene")
+  Mistake {
+    line: most.line,
+    message: "{most.name} needs a page of {most.lines.with_noun("line", "lines")}, "
+      + "which would do for the whole book. "
+      + if pages.Length.of(most.lines) is none {
+        "No page is so long, so shorten it"
+      } else {
+        "Raise --lines, or shorten it"
+      },
+  }
+}
+
+// This goes by the draft, since a passage of the book can stand for several scenes.
+fn lines_by_scene(tale: Story, explored: Exploration) -> List<Int> {
+  var by_scene = List.filled(tale.scenes.size, 0), by_wording = Map<Frozen<Wording>, Int>()
+  for position, passage in explored.draft.passages {
+    lines = by_wording.get_or_insert_by(passage.wording, () => {
+      blocks.cut(passage, position).map(pages.lines_needed).max()
+        else panic("a passage has a block")
+    })
+
+    scene = explored.situations[position].scene
+    by_scene[scene] = max(by_scene[scene], lines)
+  }
+
+  by_scene
+}
