@@ -7,6 +7,8 @@ import ./book { Book }
 import ./compile
 import ./explore { Stuck, TooManySituations }
 import ./layout
+import ./pages
+import ./paging { Edition }
 import ./parse/stories
 import ./report
 import ./story { Mistake }
@@ -16,11 +18,15 @@ import ./warnings
 // Turns an interactive story into a book of numbered passages.
 data Options {
   story: cli.File,
-  out: cli.File?,                    // write the book to this file
-  seed: Int = 1,                     // another seed shuffles the passages another way
+  out: cli.File?,  // write the book to this file
+  seed: Int = 1,  // another seed shuffles the passages another way
   limit: explore.Limit = 1_000_000,  // give up if the story has more than N situations
-  no_wrap: Bool,                     // keep each paragraph on one line, for a word processor
+  no_wrap: Bool,  // keep each paragraph on one line, for a word processor
+  paged: Bool,  // set the book in pages, with no choice in view of where it leads
+  lines: pages.Length?,  // with --paged, put at most N lines on a page (default: 40)
 }
+  where paged or lines is none, "--lines needs --paged",
+    not (paged and no_wrap), "--paged can't be used with --no-wrap"
 
 Options is cli.Cli { story as "STORY", out as "-o --out" }
 
@@ -31,14 +37,19 @@ const bad_command: u8 = 2
 const lost_output: u8 = 3
 
 fn main() -> u8 {
-  // Apart from --help, only `write_book` prints or saves anything: once, and after compiling.
-  claim never uses Stdout except [write_book, cli.read, cli.report]
-  claim never uses files except [write_book, files.read]
-  claim write_book.calls.size <= 1
+  // Apart from --help, only these two print or save anything: once in all, and after compiling.
+  claim never uses Stdout except [write_book, write_pages, cli.read, cli.report]
+  claim never uses files except [write_book, write_pages, files.read]
+  claim write_book.calls.size + write_pages.calls.size <= 1
   claim before write_book(_, _, _, _) { compile.compile returned _ }
 
   // The book that's written is one that was checked for typed numbers.
   claim before write_book(_, written, _, _) { typed_numbers.check(finished: written) returned _ }
+  claim before write_pages(written, _) {
+    any paging.paginate(_, compiled, _) returned edition {
+      edition == written and typed_numbers.check(finished: compiled.book) returned _
+    }
+  }
 
   options = cli.read<Options>("turnto") catch e { return cli.report(e) }
   run(options) catch e {
@@ -65,7 +76,7 @@ fn main() -> u8 {
 
 fn run(options: Options) {
   // Standard output gets just the book that was compiled with the given limit and seed.
-  claim if succeeds and options.out is none {
+  claim if succeeds and options.out is none and not options.paged {
     any compile.compile(story, limit, seed) returned made {
       limit == options.limit
         and seed == options.seed
@@ -83,17 +94,22 @@ fn run(options: Options) {
   tale = stories.parse(read_story(options))
   compiled = compile.compile(tale, options.limit, options.seed)
   typed_numbers.check(tale, compiled.explored, compiled.book)
-  write_book(
-    tale.title?.text,
-    compiled.book,
-    if options.no_wrap { :unwrapped } else { :wrapped },
-    options,
-  )
+  page_length = options.lines else layout.lines_per_page
+  var page_count: Int? = none
+  if options.paged {
+    edition = paging.paginate(tale, compiled, page_length)
+    write_pages(edition, options)
+    page_count = edition.page_count()
+  } else {
+    style: layout.Style = if options.no_wrap { :unwrapped } else { :wrapped }
+    write_book(tale.title?.text, compiled.book, style, options)
+  }
+
   for warning in warnings.find(tale, compiled.explored) {
     io.print_error("warning: {report.mistake_text(options.story.path().display(), warning)}")
   }
 
-  io.print_error(report.summary(tale, compiled))
+  io.print_error(report.summary(tale, compiled, page_length, page_count))
 }
 
 fn read_story(options: Options) -> List<u8> {
@@ -106,10 +122,7 @@ fn write_book(title: Text?, finished: Book, style: layout.Style, options: Option
   }
 
   {
-    if options.out is some(out) and io.is_same_file(out.path(), options.story.path()) {
-      fail Failure { exit_code: bad_command, message: "the book would overwrite the story" }
-    }
-
+    protect_story(options)
     io.save_or_print(options.out?.path(), add => {
       if title is some(text) { add(layout.title_text(text, style)) }
       for position, passage in finished.passages {
@@ -117,6 +130,30 @@ fn write_book(title: Text?, finished: Book, style: layout.Style, options: Option
       }
     })
   } catch io.Error(e) {
-    fail Failure { exit_code: lost_output, message: "can't write the book: {e}" }
+    fail unwritten(e)
   }
+}
+
+fn write_pages(edition: Edition, options: Options) {
+  {
+    protect_story(options)
+    io.save_or_print(options.out?.path(), add => {
+      for index in 0..edition.page_count() {
+        if index > 0 { add("\u{c}") }
+        add(edition.page_text(index))
+      }
+    })
+  } catch io.Error(e) {
+    fail unwritten(e)
+  }
+}
+
+fn protect_story(options: Options) {
+  if options.out is some(out) and io.is_same_file(out.path(), options.story.path()) {
+    fail Failure { exit_code: bad_command, message: "the book would overwrite the story" }
+  }
+}
+
+fn unwritten(cause: io.Error) -> Failure {
+  Failure { exit_code: lost_output, message: "can't write the book: {cause}" }
 }

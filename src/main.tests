@@ -523,3 +523,100 @@ test "the report agrees with what a model counts in the printed book" with scena
 
   expect with_two_charged > 75
 }
+
+const toll: [u8] = embed "../test/paged/toll.story"
+const toll_pages: [u8] = embed "../test/paged/toll.txt"
+const doors: [u8] = embed "../test/paged/doors.story"
+const doors_pages: [u8] = embed "../test/paged/doors.txt"
+
+// Expects this book, whether it's printed or saved, and a report whose first line ends so.
+fn expect_pages(source: [u8], options: Str, expected: [u8], totals_end: Str) {
+  with_story(source, () => {
+    printed = run_command("story --paged {options}")
+    expect printed.exit_code == 0 and printed.stdout == expected.utf8_lossy()
+    expect printed.stderr.lines()[0].ends_with(", {totals_end}")
+    expect run_command("story --paged {options} -o book")
+      == CommandResult { stderr: printed.stderr }
+    expect read_file("book") == printed.stdout
+  })
+}
+
+test "--paged prints the book in pages, and counts them" with scenarios {
+  expect_pages(toll, "", toll_pages, "3 passages, 4 pages.")
+}
+
+test "a story that needs a longer page gets no book" with scenarios {
+  with_story(doors, () => {
+    expect run_command(each("story --paged --lines 11", "story --paged --lines 11 -o book"))
+      == refusal(
+        1,
+        "story:4: 'hall' needs a page of 12 lines, which would do for the whole book. "
+          + "Raise --lines, or shorten it",
+      )
+    expect read_file("book") is none
+  })
+}
+
+test "and gets one at the length that it was told" with scenarios {
+  expect_pages(doors, "--lines 12", doors_pages, "3 passages, 4 pages.")
+}
+
+test "--lines is from 10 to 200 and needs --paged, which doesn't go with --no-wrap" with scenarios {
+  with_story(toll, () => {
+    for lines in [10, 200] {
+      expect run_command("story --paged --lines {lines}").exit_code == 0
+    }
+
+    for options in [
+      "--paged --no-wrap",
+      "--lines 40",
+      "--paged --lines 9",
+      "--paged --lines 201",
+      "--paged --lines 40.5",
+    ] {
+      refused = run_command("story {options}")
+      expect refused.exit_code == 2 and refused.stdout == ""
+    }
+  })
+}
+
+test "with --paged, the costs count --lines to a page" with scenarios {
+  with_story(ferry, () => {
+    expect run_command("story --paged").stderr.lines()[1..]
+      == run_command("story").stderr.lines()[1..]
+    expect run_command("story --paged --lines 20").stderr.lines()[3]
+      == "opened            4.6              10  road"
+  })
+}
+
+test "--paged gives the same refusals, even of a story that's also too tall" with scenarios {
+  tall = "== a\n" + "* Go -> b\n".repeat(50) + "== b\n"
+  (source, options) = each(
+    ("title: Turn to 12\n{tall}", ""),
+    ("{tall}Turn to 12.", ""),
+    (tall, "--limit 1"),
+    ("== a", "-o ./story"),
+    ("== a", "-o missing/book"),
+  )
+
+  with_story(source, () => {
+    refused = run_command("story {options}")
+    expect refused.exit_code != 0 and run_command("story --paged {options}") == refused
+  })
+}
+
+test "--paged gives the same warnings" with scenarios {
+  with_story("== a\n== attic", () => {
+    expect run_command("story --paged").stderr.lines() == [
+      "warning: story:2: no reader can reach 'attic'",
+      "2 scenes, 1 situation, 1 passage, 1 page.",
+    ]
+  })
+}
+
+test "whatever fails, the saved pages are the old ones or the new ones" with scenarios {
+  with_story(toll, () => {
+    write_file("book", "the last edition")
+    check_all_or_nothing("story --paged -o book")
+  })
+}

@@ -3,23 +3,29 @@ import unicode
 import ./compile { Compiled }
 import ./costs { Cost }
 import ./explore { Stuck, TooManySituations }
-import ./layout
 import ./story { Mistake, Story }
 
-pub fn summary(tale: Story, compiled: Compiled) -> Text {
+// `page_count` is none unless the book was set in pages.
+pub fn summary(tale: Story, compiled: Compiled, page_length: Int, page_count: Int?) -> Text {
   scenes = tale.scenes.size.with_noun("scene", "scenes")
   situations = compiled.explored.situations.size.with_noun("situation", "situations")
   passages = compiled.book.passages.size.with_noun("passage", "passages")
-  totals = "{scenes}, {situations}, {passages}, about {pages(compiled.lines)} pages."
-  if compiled.costs.is_empty() { totals } else { "{totals}\n\n{cost_table(compiled.costs)}" }
+  extent = match page_count {
+    some(count) => count.with_noun("page", "pages")
+    none => "about {pages(compiled.lines, page_length)} pages"
+  }
+
+  totals = "{scenes}, {situations}, {passages}, {extent}."
+  if compiled.costs.is_empty() { return totals }
+  "{totals}\n\n{cost_table(compiled.costs, page_length)}"
 }
 
-fn cost_table(dearest_first: [Cost]) -> Text {
+fn cost_table(dearest_first: [Cost], page_length: Int) -> Text {
   var rows: List<List<Text>> = [["Variable", "Extra pages", "Extra passages", "Most copied scene"]]
   for cost in dearest_first {
     rows.push([
       cost.variable,
-      pages(cost.lines),
+      pages(cost.lines, page_length),
       cost.passages.with_commas(),
       cost.worst_scene else "-",
     ])
@@ -28,7 +34,7 @@ fn cost_table(dearest_first: [Cost]) -> Text {
   unicode.format_table(rows, [:left, :right, :right]).trim_end()
 }
 
-fn pages(lines: Int) -> Text { (F64(lines) / F64(layout.lines_per_page)).to_fixed(1) }
+fn pages(lines: Int, page_length: Int) -> Text { (F64(lines) / F64(page_length)).to_fixed(1) }
 
 pub fn mistake_text(file: Str, mistake: Mistake) -> Text {
   "{file}:{mistake.line}: {mistake.message}"
