@@ -526,6 +526,11 @@ test "the report agrees with what a model counts in the printed book" with scena
 
 const toll: [u8] = embed "../test/paged/toll.story"
 const toll_pages: [u8] = embed "../test/paged/toll.txt"
+const porch: [u8] = embed "../test/paged/porch.story"
+const porch_pages: [u8] = embed "../test/paged/porch.txt"
+const yam: [u8] = embed "../test/paged/yam.story"
+const yam_pages: [u8] = embed "../test/paged/yam.txt"
+const ferry_pages: [u8] = embed "../test/paged/last-ferry.txt"
 const doors: [u8] = embed "../test/paged/doors.story"
 const doors_pages: [u8] = embed "../test/paged/doors.txt"
 
@@ -543,6 +548,18 @@ fn expect_pages(source: [u8], options: Str, expected: [u8], totals_end: Str) {
 
 test "--paged prints the book in pages, and counts them" with scenarios {
   expect_pages(toll, "", toll_pages, "3 passages, 4 pages.")
+}
+
+test "a passage runs overleaf, and what it leads to waits for the next spread" with scenarios {
+  expect_pages(porch, "--lines 10", porch_pages, "3 passages, 5 pages.")
+}
+
+test "passages wait in the order that --seed gives" with scenarios {
+  expect_pages(yam, "--lines 20 --seed 4", yam_pages, "10 passages, 6 pages.")
+}
+
+test "the example, in pages" with scenarios {
+  expect_pages(ferry, "", ferry_pages, "29 passages, 10 pages.")
 }
 
 test "a story that needs a longer page gets no book" with scenarios {
