@@ -3,6 +3,7 @@ import server/scenarios { CommandResult, check_all_or_nothing, read_file, run_co
 import ./model/accounts
 import ./model/memory
 import ./model/numbers
+import ./model/printer
 import ./model/reader
 import ./model/tales { Action, Choice, Scene, Tale, Variable }
 import ./model/writer
@@ -636,4 +637,53 @@ test "whatever fails, the saved pages are the old ones or the new ones" with sce
     write_file("book", "the last edition")
     check_all_or_nothing("story --paged -o book")
   })
+}
+
+// The line of the first scene that needs the longest page, and that page's length. The titles of
+// these stories always fit.
+fn greatest_need(tale: Tale, unpaged: Str, edition: reader.Edition) -> (Int, Int) {
+  sections = unpaged.split_text("\n\n\n").list()
+  needs = edition.read_beside(tale).map((state, number) => {
+    (
+      printer.lines_needed(sections[if tale.title is none { number - 1 } else { number }]),
+      state.scene,
+    )
+  })
+
+  (lines, scene) = needs.min_by(need => (-need.0, need.1)) else panic("a book has a passage")
+  (tale.source().cut_text("== s{scene}\n").0.count("\n") + 1, lines)
+}
+
+test "the pages, or the refusal, are those that a model makes from the unpaged book"
+    with scenarios {
+  set_time_limit(120s)
+  var refused = 0, with_blank_page = 0, with_run_on = 0
+  with_story(
+    "",
+    () => for index, tale in writer.sound_tales(600) {
+      write_file("story", tale.source())
+      unpaged = printed_book("--seed {index}", is_saved: false)
+      edition = reader.read_edition(unpaged, tale.title, is_wrapped: true)
+      (line, needed) = greatest_need(tale, unpaged, edition)
+      if needed > 10 {
+        short = run_command("story --paged --lines {10 + index % (needed - 10)}")
+        expect short.exit_code == 1 and short.stdout == ""
+        expect short.stderr.starts_with("turnto: story:{line}: ")
+        expect short.stderr.contains(" {needed} lines")
+        refused += 1
+      }
+
+      length = max(needed, 10) + [0, 0, 1, 2, 3, 5, 8, 13, 30, 100][index % 10]
+      printed = run_command("story --seed {index} --paged --lines {length}")
+      expect printed.stdout == printer.paged(unpaged, edition, tale.title is not none, length)
+      expect printed.stderr.contains(", {printed.stdout.count("\u{c}") + 1} page")
+      if printed.stdout.cut_text("— 1 —").1?.contains("\u{c}\u{c}") == true { with_blank_page += 1 }
+      if printed.stdout.split('\u{c}')
+          .any(page => page.lines().get(2) is some(top) and reader.heading_number(top) is none) {
+        with_run_on += 1
+      }
+    },
+  )
+
+  expect refused > 50 and with_blank_page > 100 and with_run_on > 50
 }

@@ -101,3 +101,17 @@ pub fn Edition.alike_pairs(self) -> Set<(Int, Int)> {
     pairs = left
   }
 }
+
+pub fn heading_number(line: Str) -> Int? {
+  line.trim().strip_prefix("— ")?.strip_suffix(" —")?.to_int()
+}
+
+// What comes before the dots of a choice's last line, and the number that it says to turn to.
+pub fn direction(line: Str) -> (Text, Int)? {
+  if line.strip_prefix("Turn to ")?.strip_suffix(".")?.to_int() is some(number) {
+    return ("", number)
+  }
+
+  (with_dots, digits) = line.cut_last_text(". turn to ")
+  (with_dots.trim_end_chars("."), try digits?.to_int())
+}
