@@ -1,6 +1,7 @@
 // These tests run the real main on a simulated machine.
 import server/scenarios { CommandResult, check_all_or_nothing, read_file, run_command, write_file }
 import ./model/accounts
+import ./model/browser
 import ./model/memory
 import ./model/numbers
 import ./model/printer
@@ -686,4 +687,28 @@ test "the pages, or the refusal, are those that a model makes from the unpaged b
   )
 
   expect refused > 50 and with_blank_page > 100 and with_run_on > 50
+}
+
+test "a paged book has no spoiler and no long page, and reads as the unpaged one" with scenarios {
+  set_time_limit(120s)
+  var with_spoilers_before = 0
+  with_story(
+    "",
+    () => for index, tale in writer.sound_tales(600) {
+      write_file("story", tale.source())
+      unpaged = browser.leaf_through(printed_book("", is_saved: false), is_paged: false)
+      length = 24 + index % 40
+      printed = printed_book("--seed {index} --paged --lines {length}", is_saved: index % 2 == 0)
+      for page in printed.split('\u{c}') {
+        expect page.count("\n") <= length and (page.is_empty() or page.ends_with("\n"))
+      }
+
+      paged = browser.leaf_through(printed, is_paged: true)
+      expect not browser.has_spoiler(paged)
+      browser.expect_alike(unpaged, paged)
+      if browser.has_spoiler(unpaged) { with_spoilers_before += 1 }
+    },
+  )
+
+  expect with_spoilers_before > 300
 }
