@@ -1,6 +1,6 @@
 // From a compiled story to its pages, for --paged.
 import ./blocks
-import ./book { Book }
+import ./book { Book, Route, wording_after }
 import ./compile { Compiled }
 import ./explore { Exploration }
 import ./layout
@@ -14,6 +14,19 @@ import ./story { Mistake, Story }
 pub data Edition { front: List<Text>, book: Book, pages: List<Page> }
 
 pub fn paginate(tale: Story, compiled: Compiled, length: pages.Length) -> Edition {
+  // Any sequence of choices reads as it did, and there's still no passage to spare.
+  claim if succeeds {
+    every route: Route {
+      wording_after(result.book.passages, 0, route.picks)
+        == wording_after(compiled.book.passages, 0, route.picks)
+    }
+  }
+
+  claim if succeeds { result.book.passages.size == compiled.book.passages.size }
+  claim if succeeds and book.are_distinct(compiled.book.passages) {
+    book.are_distinct(result.book.passages)
+  }
+
   front: List<Text> = if tale.title is some(title) {
     [layout.title_page(title.text), ""]
   } else {
