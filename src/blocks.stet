@@ -8,14 +8,22 @@ pub data Block { position: Size, text: Text, gap: Size }
 
 pub fn Block.height(self) -> Size { @text.bytes.count(byte => byte == '\n') }
 
+pub spec fn with_gap(block: Block) -> [u8] { block.text.bytes + "\n".repeat(block.gap).bytes }
+
 // There's a block for each line of prose. The first also has the heading, and the last has the
 // choices or THE END. A passage with no prose is one block.
 pub fn cut(passage: Passage, position: Size) -> List<Block> {
+  // Together they're just the passage's text.
+  claim result.flat_map(with_gap) == layout.passage_text(passage, position, :wrapped).bytes
+  claim every block in result { block.position == position }
+
   text = layout.passage_text(passage, position, :wrapped)
   prose_start = text.cut_text("\n\n").0.size + 2
   prose_end = text.trim_end().cut_last_text("\n\n").0.size
   var blocks = List<Block>(), start = 0
   for at in prose_start + 1..prose_end {
+    invariant 0 <= start <= text.size and blocks.flat_map(with_gap) == text.bytes[..start]
+
     if text[at - 1] == '\n' and text[at] != '\n' {
       blocks.push(block_of(text[start..at], position))
       start = at
@@ -27,6 +35,8 @@ pub fn cut(passage: Passage, position: Size) -> List<Block> {
 }
 
 fn block_of(piece: Str, position: Size) -> Block {
+  claim result.position == position and with_gap(result) == piece.bytes
+
   text = "{piece.trim_end_chars("\n")}\n"
   Block { position, gap: piece.size - text.size, text }
 }

@@ -1,5 +1,7 @@
 // Sets passages in pages. Pages are counted from 0 here, at the right-hand page that passage 1
 // begins. A title and the blank page after it come before that, and don't change the spreads.
+part page_rules
+
 import ./blocks { Block }
 import ./book { Passage }
 import ./layout
@@ -18,8 +20,19 @@ const head_lines = 2  // The running head, and the blank line below it.
 // Keeps the passages in the order given. One that's linked to another on the spread where its
 // heading would fall begins the next spread.
 pub fn set(passages: [Passage], length: Length) -> List<Page> {
+  claim if succeeds { has_no_spoiler(result, passages) }
+  claim if succeeds { all_blocks(result) == blocks_of(passages, passages.size) }
+  claim if succeeds {
+    every page in result { lines_on(page) <= length }
+  }
+
   var setter = Setter(length)
-  for position in 0..passages.size { setter.add_passage(passages, position) }
+  for position in 0..passages.size {
+    invariant setter.length == length and has_no_spoiler(setter.pages(), passages)
+    invariant all_blocks(setter.pages()) == blocks_of(passages, position)
+
+    setter.add_passage(passages, position)
+  }
 
   setter.finish()
 }
@@ -34,11 +47,30 @@ pub type Setter {
   used: Int = head_lines,    // The lines of `page` so far, with the gap below its last block.
   in_view: List<Size> = [],  // The passages on its spread so far.
 }
+  claim every page in @done { lines_on(page) <= @length }
+  claim lines_on(@page) <= @length and @used == 2 + @page.sum(lines_with_gap)
+  claim is_in_view(@done + [@page], @in_view)
+
+spec fn Setter.pages(self) -> [Page] { @done + [@page] }
 
 pub fn Setter.new(length: Length) -> Setter { Setter { length } }
 
 pub fn Setter.add_passage(edit self, passages: [Passage], position: Size) {
-  for block in blocks.cut(passages[position], position) { @add(passages, block) }
+  claim @length == old @length
+  claim if has_no_spoiler((old self).pages(), passages) { has_no_spoiler(@pages(), passages) }
+  claim if succeeds {
+    all_blocks(@pages())
+      == all_blocks((old self).pages()) + blocks.cut(passages[position], position)
+  }
+
+  cut = blocks.cut(passages[position], position)
+  for at, block in cut {
+    invariant @length == old @length
+    invariant if has_no_spoiler((old self).pages(), passages) { has_no_spoiler(@pages(), passages) }
+    invariant all_blocks(@pages()) == all_blocks((old self).pages()) + cut[..at]
+
+    @add(passages, block)
+  }
 }
 
 // Whether the passage is linked to one on the spread where its heading would fall. `opening` is the
@@ -49,9 +81,22 @@ pub fn Setter.would_spoil(self, passages: [Passage], position: Size, opening: Si
 }
 
 fn Setter.add(edit self, passages: [Passage], take block: Block) {
+  claim @length == old @length
+  claim if has_no_spoiler((old self).pages(), passages) { has_no_spoiler(@pages(), passages) }
+  claim if succeeds {
+    all_blocks(@pages()) == all_blocks((old self).pages()) + [old block]
+  }
+
   if lines_needed(block) > @length { fail TooTall {} }
   if not @has_room_for(block.height()) { @turn_page() }
-  while @has_link_in_view(passages, block.position) { @turn_page() }
+  while @has_link_in_view(passages, block.position) {
+    invariant @length == old @length and @has_room_for(block.height())
+    invariant if has_no_spoiler((old self).pages(), passages) { has_no_spoiler(@pages(), passages) }
+    invariant all_blocks(@pages()) == all_blocks((old self).pages())
+
+    @turn_page()
+  }
+
   @used += block.height() + block.gap
   @in_view.push_unique(block.position)
   @page.push(block)
@@ -67,6 +112,8 @@ fn Setter.has_link_in_view(self, passages: [Passage], position: Size) -> Bool {
 }
 
 fn Setter.turn_page(edit self) {
+  claim @length == old @length and @done == (old self).pages() and @page == []
+
   if is_right_hand(@done.size) { @in_view.clear() }
   @done.push(replace(edit @page, []))
   @used = head_lines
@@ -80,6 +127,9 @@ fn Setter.finish(take self) -> List<Page> {
 fn is_right_hand(index: Size) -> Bool { index % 2 == 0 }
 
 pub fn page_text(page: [Block], index: Size) -> Text {
+  claim result.bytes == printed_page(page, index)
+  claim line_count(result.bytes) == lines_on(page)
+
   last = page.last() else return ""
   var text = layout.running_head(page[0].position, last.position, is_right_hand(index)) + "\n\n"
   for block in page[..page.size - 1] { text.add(block.text + "\n".repeat(block.gap)) }
