@@ -6,7 +6,7 @@ import ./layout
 // counts the blank lines below them, which are dropped if the page ends there.
 pub data Block { position: Size, text: Text, gap: Size }
 
-pub fn Block.height(self) -> Size { @text.bytes.count(byte => byte == '\n') }
+pub fn Block.height(self) -> Size { layout.height(@text) }
 
 pub spec fn with_gap(block: Block) -> [u8] { block.text.bytes + "\n".repeat(block.gap).bytes }
 

@@ -61,6 +61,8 @@ fn add_choices(edit text: Text, passage: Passage, style: Style) {
 
 pub fn line_count(passage: Passage) -> Size { passage_text(passage, 0, :wrapped).count("\n") }
 
+pub fn height(text: Str) -> Size { text.bytes.count(byte => byte == '\n') }
+
 // It names the first and last passages on a page, at the page's outer edge.
 pub fn running_head(first: Size, last: Size, is_right_hand: Bool) -> Text {
   span = if first == last { "{number(first)}" } else { "{number(first)}–{number(last)}" }

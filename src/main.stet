@@ -88,6 +88,20 @@ fn run(options: Options) {
     }
   }
 
+  // With --paged it gets just that book's pages, at the given length.
+  claim if succeeds and options.out is none and options.paged {
+    any compile.compile(story, limit, seed) returned made {
+      limit == options.limit
+        and seed == options.seed
+        and any paging.paginate(paged_story, paged_book, length) returned edition {
+          paged_story == story
+            and identical(paged_book, made)
+            and length == (options.lines else 40)
+            and io.printed() == paging.printed_edition(edition)
+        }
+    }
+  }
+
   // A story that's refused doesn't get part of a book.
   claim before io.save_or_print(_, _) { compile.compile returned _ }
 
@@ -135,13 +149,12 @@ fn write_book(title: Text?, finished: Book, style: layout.Style, options: Option
 }
 
 fn write_pages(edition: Edition, options: Options) {
+  claim if succeeds and options.out is none { io.printed() == paging.printed_edition(edition) }
+
   {
     protect_story(options)
     io.save_or_print(options.out?.path(), add => {
-      for index in 0..edition.page_count() {
-        if index > 0 { add("\u{c}") }
-        add(edition.page_text(index))
-      }
+      for index in 0..edition.page_count() { add(edition.printed_page(index)) }
     })
   } catch io.Error(e) {
     fail unwritten(e)

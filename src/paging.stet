@@ -27,6 +27,28 @@ pub fn paginate(tale: Story, compiled: Compiled, length: pages.Length) -> Editio
     book.are_distinct(result.book.passages)
   }
 
+  claim if succeeds { pages.has_no_spoiler(result.pages, result.book.passages) }
+
+  // The pages have the title, and then every passage whole, once and in order.
+  claim if succeeds {
+    match tale.title {
+      some(title) => result.front == [layout.title_page(title.text), ""]
+      none => result.front.size == 0
+    }
+  }
+
+  claim if succeeds {
+    pages.all_blocks(result.pages)
+      == pages.blocks_of(result.book.passages, result.book.passages.size)
+  }
+
+  // No page has too many lines, as it's printed.
+  claim if succeeds {
+    every index in 0..result.page_count() {
+      pages.line_count(result.printed_page(index).bytes) <= length
+    }
+  }
+
   front: List<Text> = if tale.title is some(title) {
     [layout.title_page(title.text), ""]
   } else {
@@ -34,7 +56,7 @@ pub fn paginate(tale: Story, compiled: Compiled, length: pages.Length) -> Editio
   }
 
   {
-    if front.any(page => page.count("\n") > length) { fail TooTall {} }
+    if front.any(page => layout.height(page) > length) { fail TooTall {} }
     ordered = shuffle.reorder(compiled.book, ordering.page_order(compiled.book.passages, length))
     Edition { front, pages: pages.set(ordered.passages, length), book: ordered }
   } catch TooTall(_) {
@@ -44,9 +66,26 @@ pub fn paginate(tale: Story, compiled: Compiled, length: pages.Length) -> Editio
 
 pub fn Edition.page_count(self) -> Int { @front.size + @pages.size }
 
-pub fn Edition.page_text(self, index: Size) -> Text {
+// Each page but the first begins with a form feed.
+pub fn Edition.printed_page(self, index: Size) -> Text {
+  spec form_feed = if index > 0 { "\u{c}" } else { "" }
+  spec at = index - @front.size
+  claim result.bytes
+    == form_feed.bytes
+      + if at < 0 { @front[index].bytes } else { pages.printed_page(@pages[at], at) }
+
+  if index == 0 { @page_text(index) } else { "\u{c}" + @page_text(index) }
+}
+
+fn Edition.page_text(self, index: Size) -> Text {
   if index < @front.size { return @front[index] }
   pages.page_text(@pages[index - @front.size], index - @front.size)
+}
+
+// Every page comes once, in order.
+pub spec fn printed_edition(edition: Edition) -> [u8] {
+  range_list(0, edition.front.size + edition.pages.size)
+    .flat_map(index => edition.printed_page(index).bytes)
 }
 
 // The lines that a page must have for the title or scene at a line of the story's file.
@@ -56,7 +95,7 @@ data Need { lines: Int, line: Int, name: Text }
 fn refusal(tale: Story, explored: Exploration) -> Mistake {
   var needs = List<Need>()
   if tale.title is some(title) {
-    lines = layout.title_page(title.text).count("\n")
+    lines = layout.height(layout.title_page(title.text))
     needs.push(Need { lines, line: title.line, name: "the title" })
   }
 
