@@ -8,7 +8,7 @@ import ./compile
 import ./explore { Stuck, TooManySituations }
 import ./layout
 import ./pages
-import ./paging { Edition }
+import ./paging
 import ./parse/stories
 import ./report
 import ./story { Mistake }
@@ -47,7 +47,7 @@ fn main() -> u8 {
   claim before write_book(_, written, _, _) { typed_numbers.check(finished: written) returned _ }
   claim before write_pages(written, _) {
     any paging.paginate(_, compiled, _) returned edition {
-      edition == written and typed_numbers.check(finished: compiled.book) returned _
+      edition.printed_pages() == written and typed_numbers.check(finished: compiled.book) returned _
     }
   }
 
@@ -97,7 +97,7 @@ fn run(options: Options) {
           paged_story == story
             and identical(paged_book, made)
             and length == (options.lines else 40)
-            and io.printed() == paging.printed_edition(edition)
+            and io.printed() == edition.printed_pages().flat_map(text => text.bytes)
         }
     }
   }
@@ -112,7 +112,7 @@ fn run(options: Options) {
   var page_count: Int? = none
   if options.paged {
     edition = paging.paginate(tale, compiled, page_length)
-    write_pages(edition, options)
+    write_pages(edition.printed_pages(), options)
     page_count = edition.page_count()
   } else {
     style: layout.Style = if options.no_wrap { :unwrapped } else { :wrapped }
@@ -148,14 +148,12 @@ fn write_book(title: Text?, finished: Book, style: layout.Style, options: Option
   }
 }
 
-fn write_pages(edition: Edition, options: Options) {
-  claim if succeeds and options.out is none { io.printed() == paging.printed_edition(edition) }
+fn write_pages(texts: [Text], options: Options) {
+  claim if succeeds and options.out is none { io.printed() == texts.flat_map(text => text.bytes) }
 
   {
     protect_story(options)
-    io.save_or_print(options.out?.path(), add => {
-      for index in 0..edition.page_count() { add(edition.printed_page(index)) }
-    })
+    io.save_or_print(options.out?.path(), add => for text in texts { add(text) })
   } catch io.Error(e) {
     fail unwritten(e)
   }

@@ -44,9 +44,7 @@ pub fn paginate(tale: Story, compiled: Compiled, length: pages.Length) -> Editio
 
   // No page has too many lines, as it's printed.
   claim if succeeds {
-    every index in 0..result.page_count() {
-      pages.line_count(result.printed_page(index).bytes) <= length
-    }
+    every text in result.printed_pages() { pages.line_count(text.bytes) <= length }
   }
 
   front: List<Text> = if tale.title is some(title) {
@@ -66,15 +64,14 @@ pub fn paginate(tale: Story, compiled: Compiled, length: pages.Length) -> Editio
 
 pub fn Edition.page_count(self) -> Int { @front.size + @pages.size }
 
-// Each page but the first begins with a form feed.
-pub fn Edition.printed_page(self, index: Size) -> Text {
-  spec form_feed = if index > 0 { "\u{c}" } else { "" }
-  spec at = index - @front.size
-  claim result.bytes
-    == form_feed.bytes
-      + if at < 0 { @front[index].bytes } else { pages.printed_page(@pages[at], at) }
+// Each page's text, with a form feed before all but the first.
+pub fn Edition.printed_pages(self) -> List<Text> {
+  claim result.size == @front.size + @pages.size
+  claim every index, text in result { text.bytes == printed_page(self, index) }
 
-  if index == 0 { @page_text(index) } else { "\u{c}" + @page_text(index) }
+  List.filled_by(@page_count(), index => {
+    if index == 0 { @page_text(index) } else { "\u{c}" + @page_text(index) }
+  })
 }
 
 fn Edition.page_text(self, index: Size) -> Text {
@@ -82,10 +79,12 @@ fn Edition.page_text(self, index: Size) -> Text {
   pages.page_text(@pages[index - @front.size], index - @front.size)
 }
 
-// Every page comes once, in order.
-pub spec fn printed_edition(edition: Edition) -> [u8] {
-  range_list(0, edition.front.size + edition.pages.size)
-    .flat_map(index => edition.printed_page(index).bytes)
+spec fn printed_page(edition: Edition, index: Int) -> [u8] {
+  form_feed = if index > 0 { "\u{c}" } else { "" }
+  if edition.front.get(index) is some(text) { return form_feed.bytes + text.bytes }
+  at = index - edition.front.size
+  page = edition.pages.get(at) else return []
+  form_feed.bytes + pages.printed_page(page, at)
 }
 
 // The lines that a page must have for the title or scene at a line of the story's file.
