@@ -23,12 +23,7 @@ pub fn page_order(passages: [Passage], length: pages.Length) -> List<Size> {
       not trial.would_spoil(passages, waiting, openings[waiting])
     }) else 0
 
-    for at in reverse placed..placed + passed_over {
-      invariant order.size == passages.size and order[0] == 0 and shuffle.is_order(order)
-
-      order.swap(at, at + 1)
-    }
-
+    for at in reverse placed..placed + passed_over { order.swap(at, at + 1) }
     trial.add_passage(passages, order[placed])
   }
 

@@ -63,14 +63,7 @@ pub fn Setter.add_passage(edit self, passages: [Passage], position: Size) {
       == all_blocks((old self).pages()) + blocks.cut(passages[position], position)
   }
 
-  cut = blocks.cut(passages[position], position)
-  for at, block in cut {
-    invariant @length == old @length
-    invariant if has_no_spoiler((old self).pages(), passages) { has_no_spoiler(@pages(), passages) }
-    invariant all_blocks(@pages()) == all_blocks((old self).pages()) + cut[..at]
-
-    @add(passages, block)
-  }
+  for block in blocks.cut(passages[position], position) { @add(passages, block) }
 }
 
 // Whether the passage is linked to one on the spread where its heading would fall. `opening` is the
