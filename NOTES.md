@@ -1,7 +1,9 @@
 # Notes
 
 ## Open questions
-There are none.
+- Should a typed "lọ sí 12" be refused in a story that has `turn to: lọ sí`? The ticket doesn't say.
+  For now it is, since a reader couldn't tell it from a real choice (rules 3 and 7). The price is
+  that everyday words, as in `turn to: go to`, also rule out "go to 12 Broad Street".
 
 ## Rules that must always hold
 1. Whatever choices I make, the book reads just as the original story does, in which nothing is ever
@@ -11,11 +13,14 @@ There are none.
 4. I can reach every passage, starting from passage 1.
 5. We never pay to print two passages that read alike from there on.
 6. A story with more situations than the limit is refused. We never get part of a book.
-7. No book has a typed "turn to 12" in it.
+7. No book has a typed "turn to 12" in it, in English or in the story's own words for "turn to".
 8. A variable that the story is done with never counts against the limit.
 9. In a paged book, no choice leads to another passage that's on a spread with its own.
 10. Paging loses and repeats nothing, so rules 1 to 7 hold for a paged book too.
 11. No page has more lines than `--lines` allows.
+12. A story without a `turn to:` or `the end:` line gets the book and report that it got before
+    there were such lines, byte for byte.
+13. Without `--paged`, those lines change no passage's number, and no choice's destination.
 
 ## Other rules
 - The reader turns to a passage's number, and several passages can share a sheet. Without
@@ -42,8 +47,14 @@ There are none.
   instruction, such as `set wet to yes`. Only one mistake is reported in a run.
 - These get a warning, and the book is still made: a scene that can't be reached or a choice that's
   never on offer (both are left out), and a situation with no way to an ending.
-- A typed number is refused at the line of its scene's heading, its choice or the title. Of several,
-  the first in the file is named. Capitals and invisible characters don't hide a "turn to 12".
+- A typed number is refused at the line of its scene's heading, its choice, the title, `turn to:` or
+  `the end:`. Of several, the first in the file is named, except that an English one in the title
+  always comes first. Capitals and invisible characters don't hide a "turn to 12" or a "lọ sí 12",
+  but other accents make other words, so "lo si 12" is printed.
+- A story's own words are measured once their spare spaces are dropped, so words that are nothing but
+  an accent count as empty. They have to fit even with `--no-wrap`, or if they're never printed.
+- If the words for "turn to" begin with a character that has no capital, such as an apostrophe, a
+  choice without a label prints them as they are.
 - Among copies that differ only by one variable, it's charged for all but the longest. If forgetting
   it would save more once the variables declared after it were forgotten, it's charged that instead.
   So where variables change together, always or mostly, the one that's declared first pays.
