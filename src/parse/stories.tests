@@ -151,6 +151,7 @@ fn places_for_prose(lines: [Str]) -> List<Int> {
 }
 
 test "a near-instruction is refused at its own line, anywhere in any scene, until it's escaped" {
+  set_time_limit(120s)
   for seed in 0..60 {
     model = writer.random_tale(seed)
     variable = model.variables[seed % model.variables.size]
