@@ -1,6 +1,7 @@
 // Cuts a passage's printed text at each place where a page may end.
 import ./book { Passage }
 import ./layout
+import ./story { Language }
 
 // Lines that stay together, from the passage at `position`. Each ends with a line feed. `gap`
 // counts the blank lines below them, which are dropped if the page ends there.
@@ -12,12 +13,13 @@ pub spec fn with_gap(block: Block) -> [u8] { block.text.bytes + "\n".repeat(bloc
 
 // There's a block for each line of prose. The first also has the heading, and the last has the
 // choices or THE END. A passage with no prose is one block.
-pub fn cut(passage: Passage, position: Size) -> List<Block> {
+pub fn cut(passage: Passage, position: Size, language: Language) -> List<Block> {
   // Together they're just the passage's text.
-  claim result.flat_map(with_gap) == layout.passage_text(passage, position, :wrapped).bytes
+  claim result.flat_map(with_gap)
+    == layout.passage_text(passage, position, :wrapped, language).bytes
   claim every block in result { block.position == position }
 
-  text = layout.passage_text(passage, position, :wrapped)
+  text = layout.passage_text(passage, position, :wrapped, language)
   prose_start = text.cut_text("\n\n").0.size + 2
   prose_end = text.trim_end().cut_last_text("\n\n").0.size
   var blocks = List<Block>(), start = 0

@@ -6,7 +6,7 @@ import ./layout
 import ./meaning
 import ./merge
 import ./shuffle
-import ./story { Story }
+import ./story { Story, english }
 
 pub data Compiled { book: Book, lines: Int, costs: List<Cost>, explored: Exploration }
 
@@ -39,7 +39,8 @@ pub fn compile(story: Story, limit: Limit, seed: Int) -> Compiled {
 
   explored = explore.explore(story, limit)
   merged = merge.merge(explored.draft)
-  lines = merged.book.passages.map(layout.line_count)
+  language = english
+  lines = merged.book.passages.map(passage => layout.line_count(passage, language))
   Compiled {
     book: shuffle.shuffle(merged.book, seed),
     lines: lines.sum(),

@@ -4,13 +4,16 @@ part printed
 import unicode
 import unicode/wrapping
 import ./book { Passage }
+import ./story { Language, english }
 
 // Unwrapped text is for a word processor, which breaks the lines itself.
 pub type Style = wrapped | unwrapped
 
 pub const lines_per_page = 40
 const columns = 64
-const label_columns = 42  // This leaves room for the indent, some dots and a long number.
+
+// This leaves room for the indent, some dots, "turn to" and a long number.
+const label_columns = 42
 
 pub fn title_text(title: Str, style: Style) -> Text {
   rows: List<Text> = match style {
@@ -27,13 +30,13 @@ pub fn title_page(title: Str) -> Text {
 }
 
 // This includes the gap below the passage.
-pub fn passage_text(passage: Passage, position: Size, style: Style) -> Text {
-  claim result.bytes == printed_passage(passage, position, style)
+pub fn passage_text(passage: Passage, position: Size, style: Style, language: Language) -> Text {
+  claim result.bytes == printed_passage(passage, position, style, language)
 
   var text = centered("— {number(position)} —", style) + "\n\n"
   add_prose(edit text, passage.wording.text, style)
-  add_choices(edit text, passage, style)
-  if passage.targets.is_empty() { text.add("{centered("THE END", style)}\n") }
+  add_choices(edit text, passage, style, language)
+  if passage.targets.is_empty() { text.add("{centered(language.the_end, style)}\n") }
   text + "\n\n"
 }
 
@@ -48,18 +51,20 @@ fn add_prose(edit text: Text, prose: Str, style: Style) {
   }
 }
 
-fn add_choices(edit text: Text, passage: Passage, style: Style) {
+fn add_choices(edit text: Text, passage: Passage, style: Style, language: Language) {
   claim text.bytes
-    == (old text).bytes + printed_choices(passage, passage.wording.labels.size, style)
+    == (old text).bytes + printed_choices(passage, passage.wording.labels.size, style, language)
 
   for pick, label in passage.wording.labels {
-    invariant text.bytes == (old text).bytes + printed_choices(passage, pick, style)
+    invariant text.bytes == (old text).bytes + printed_choices(passage, pick, style, language)
 
-    text.add("{choice_text(label, number(passage.targets[pick]), style)}\n")
+    text.add("{choice_text(label, number(passage.targets[pick]), style, language)}\n")
   }
 }
 
-pub fn line_count(passage: Passage) -> Size { passage_text(passage, 0, :wrapped).count("\n") }
+pub fn line_count(passage: Passage, language: Language) -> Size {
+  passage_text(passage, 0, :wrapped, language).count("\n")
+}
 
 pub fn height(text: Str) -> Size { text.bytes.count(byte => byte == '\n') }
 
@@ -71,18 +76,20 @@ pub fn running_head(first: Size, last: Size, is_right_hand: Bool) -> Text {
 
 fn number(position: Size) -> Int { position + 1 }
 
-fn choice_text(label: Str, destination: Int, style: Style) -> Text {
-  if label.is_empty() { return "Turn to {destination}." }
-  direction = "turn to {destination}"
+fn choice_text(label: Str, destination: Int, style: Style, language: Language) -> Text {
+  if label.is_empty() { return "{language.capitalized_turn_to} {destination}." }
+  digits = "{destination}"
   match style {
-    :wrapped => "{dotted_label(label, direction.size)} {direction}"
-    :unwrapped => "{label}\t{direction}"
+    :wrapped => "{dotted_label(label, language.turn_to, digits.size)} {language.turn_to} {digits}"
+    :unwrapped => "{label}\t{language.turn_to} {digits}"
   }
 }
 
-fn dotted_label(label: Str, reserved: Int) -> Text {
-  rows = wrap(label, label_columns)
-  used = unicode.display_width("  * {rows[rows.size - 1]}  ") + reserved
+// Words that are wider than "turn to" take their extra columns from the label.
+fn dotted_label(label: Str, turn_to: Str, digit_count: Int) -> Text {
+  width = unicode.display_width(turn_to)
+  rows = wrap(label, label_columns - max(width - english.turn_to.size, 0))
+  used = unicode.display_width("  * {rows[rows.size - 1]}  ") + width + " ".size + digit_count
   "  * {rows.join("\n    ")} {".".repeat(max(columns - used, 1))}"
 }
 

@@ -11,7 +11,7 @@ import ./pages
 import ./paging
 import ./parse/stories
 import ./report
-import ./story { Mistake }
+import ./story { Language, Mistake, english }
 import ./typed_numbers
 import ./warnings
 
@@ -41,10 +41,10 @@ fn main() -> u8 {
   claim never uses Stdout except [write_book, write_pages, cli.read, cli.report]
   claim never uses files except [write_book, write_pages, files.read]
   claim write_book.calls.size + write_pages.calls.size <= 1
-  claim before write_book(_, _, _, _) { compile.compile returned _ }
+  claim before write_book(_, _, _, _, _) { compile.compile returned _ }
 
   // The book that's written is one that was checked for typed numbers.
-  claim before write_book(_, written, _, _) { typed_numbers.check(finished: written) returned _ }
+  claim before write_book(_, written, _, _, _) { typed_numbers.check(finished: written) returned _ }
   claim before write_pages(written, _) {
     any paging.paginate(_, compiled, _) returned edition {
       edition.printed_pages() == written and typed_numbers.check(finished: compiled.book) returned _
@@ -84,6 +84,7 @@ fn run(options: Options) {
           story.title?.text,
           made.book.passages,
           if options.no_wrap { :unwrapped } else { :wrapped },
+          english,
         )
     }
   }
@@ -116,7 +117,7 @@ fn run(options: Options) {
     page_count = edition.page_count()
   } else {
     style: layout.Style = if options.no_wrap { :unwrapped } else { :wrapped }
-    write_book(tale.title?.text, compiled.book, style, options)
+    write_book(tale.title?.text, compiled.book, style, english, options)
   }
 
   for warning in warnings.find(tale, compiled.explored) {
@@ -130,9 +131,15 @@ fn read_story(options: Options) -> List<u8> {
   io.read(options.story.path()) catch e { fail Failure { exit_code: bad_command, message: "{e}" } }
 }
 
-fn write_book(title: Text?, finished: Book, style: layout.Style, options: Options) {
+fn write_book(
+  title: Text?,
+  finished: Book,
+  style: layout.Style,
+  language: Language,
+  options: Options,
+) {
   claim if succeeds and options.out is none {
-    io.printed() == layout.printed_book(title, finished.passages, style)
+    io.printed() == layout.printed_book(title, finished.passages, style, language)
   }
 
   {
@@ -140,7 +147,7 @@ fn write_book(title: Text?, finished: Book, style: layout.Style, options: Option
     io.save_or_print(options.out?.path(), add => {
       if title is some(text) { add(layout.title_text(text, style)) }
       for position, passage in finished.passages {
-        add(layout.passage_text(passage, position, style))
+        add(layout.passage_text(passage, position, style, language))
       }
     })
   } catch io.Error(e) {

@@ -1,4 +1,5 @@
 import ./play { Wording }
+import ./story { english }
 
 // It takes five lines with one choice or none, and one more for each other choice.
 fn leading_to(targets: List<Size>) -> Passage {
@@ -6,7 +7,7 @@ fn leading_to(targets: List<Size>) -> Passage {
 }
 
 fn order_of(targets: [List<Size>], length: pages.Length) -> List<Size> {
-  page_order(targets.map(each_one => leading_to(each_one)), length)
+  page_order(targets.map(each_one => leading_to(each_one)), length, english)
 }
 
 test "linked passages wait, and keep their order" {

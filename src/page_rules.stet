@@ -33,9 +33,9 @@ spec fn is_in_view(pages: [Page], listed: [Size]) -> Bool {
 pub spec fn all_blocks(pages: [Page]) -> [Block] { pages.flat_map(page => page) }
 
 // The blocks of the first `count` passages, in order.
-pub spec fn blocks_of(passages: [Passage], count: Int) -> [Block] {
+pub spec fn blocks_of(passages: [Passage], count: Int, language: Language) -> [Block] {
   range_list(0, min(count, passages.size))
-    .flat_map(position => blocks.cut(passages[position], position))
+    .flat_map(position => blocks.cut(passages[position], position, language))
 }
 
 // The head, a blank line and the blocks, with only the gap at the foot left out.

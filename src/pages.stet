@@ -5,6 +5,7 @@ part page_rules
 import ./blocks { Block }
 import ./book { Passage }
 import ./layout
+import ./story { Language }
 
 // The most lines on a page.
 pub type Length = Int where 10 <= it <= 200
@@ -19,9 +20,12 @@ const head_lines = 2  // The running head, and the blank line below it.
 
 // Keeps the passages in the order given. One that's linked to another on the spread where its
 // heading would fall begins the next spread.
-pub fn set(passages: [Passage], length: Length) -> List<Page> {
+pub fn set(passages: [Passage], length: Length, language: Language) -> List<Page> {
   claim if succeeds { has_no_spoiler(result, passages) }
-  claim if succeeds { all_blocks(result) == blocks_of(passages, passages.size) }
+  claim if succeeds {
+    all_blocks(result) == blocks_of(passages, passages.size, language)
+  }
+
   claim if succeeds {
     every page in result { lines_on(page) <= length }
   }
@@ -29,9 +33,9 @@ pub fn set(passages: [Passage], length: Length) -> List<Page> {
   var setter = Setter(length)
   for position in 0..passages.size {
     invariant setter.length == length and has_no_spoiler(setter.pages(), passages)
-    invariant all_blocks(setter.pages()) == blocks_of(passages, position)
+    invariant all_blocks(setter.pages()) == blocks_of(passages, position, language)
 
-    setter.add_passage(passages, position)
+    setter.add_passage(passages, position, language)
   }
 
   setter.finish()
@@ -55,15 +59,15 @@ spec fn Setter.pages(self) -> [Page] { @done + [@page] }
 
 pub fn Setter.new(length: Length) -> Setter { Setter { length } }
 
-pub fn Setter.add_passage(edit self, passages: [Passage], position: Size) {
+pub fn Setter.add_passage(edit self, passages: [Passage], position: Size, language: Language) {
   claim @length == old @length
   claim if has_no_spoiler((old self).pages(), passages) { has_no_spoiler(@pages(), passages) }
   claim if succeeds {
     all_blocks(@pages())
-      == all_blocks((old self).pages()) + blocks.cut(passages[position], position)
+      == all_blocks((old self).pages()) + blocks.cut(passages[position], position, language)
   }
 
-  for block in blocks.cut(passages[position], position) { @add(passages, block) }
+  for block in blocks.cut(passages[position], position, language) { @add(passages, block) }
 }
 
 // Whether the passage is linked to one on the spread where its heading would fall. `opening` is the

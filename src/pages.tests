@@ -1,4 +1,5 @@
 import ./play { Wording }
+import ./story { english }
 
 fn passage_of(text: Str, targets: List<Size> = []) -> Passage {
   Passage { wording: Frozen.of(Wording { text, labels: targets.map(_ => "Go") }), targets }
@@ -6,7 +7,7 @@ fn passage_of(text: Str, targets: List<Size> = []) -> Passage {
 
 // Each page's lines, without their margins or dots.
 fn set_out(passages: [Passage], length: Length) -> List<Text> {
-  pages = set(passages, length)
+  pages = set(passages, length, english)
   List.filled_by(pages.size, index => {
     page_text(pages[index], index).lines().map(line => line.cut_text(" ..").0.trim()).join("|")
   })
@@ -29,15 +30,15 @@ test "a passage may run over several pages, and is in the head of each" {
 }
 
 test "the head is on the right of the first page, and on the left of the next" {
-  page = blocks.cut(passage_of("A"), 0)
+  page = blocks.cut(passage_of("A"), 0, english)
   expect page_text(page, 0).starts_with(" ".repeat(63) + "1\n\n")
   expect page_text(page, 1).starts_with("1\n\n")
 }
 
 test "lines that stay together have to fit below the head" {
   doors = [passage_of("Doors.", List.filled(6, Size(0)))]
-  expect set(doors, 12).size == 1
-  expect set(doors, 11) fails TooTall {}
+  expect set(doors, 12, english).size == 1
+  expect set(doors, 11, english) fails TooTall {}
 }
 
 fn heads(passages: [Passage], length: Length) -> List<Text> {

@@ -8,7 +8,7 @@ import ./ordering
 import ./pages { Page, TooTall }
 import ./play { Wording }
 import ./shuffle
-import ./story { Mistake, Story }
+import ./story { Mistake, Story, english }
 
 // `front` has the text of the pages before the passages, which are numbered as in `book`.
 pub data Edition { front: List<Text>, book: Book, pages: List<Page> }
@@ -39,7 +39,7 @@ pub fn paginate(tale: Story, compiled: Compiled, length: pages.Length) -> Editio
 
   claim if succeeds {
     pages.all_blocks(result.pages)
-      == pages.blocks_of(result.book.passages, result.book.passages.size)
+      == pages.blocks_of(result.book.passages, result.book.passages.size, english)
   }
 
   // No page has too many lines, as it's printed.
@@ -47,6 +47,7 @@ pub fn paginate(tale: Story, compiled: Compiled, length: pages.Length) -> Editio
     every text in result.printed_pages() { pages.line_count(text.bytes) <= length }
   }
 
+  language = english
   front: List<Text> = if tale.title is some(title) {
     [layout.title_page(title.text), ""]
   } else {
@@ -55,8 +56,9 @@ pub fn paginate(tale: Story, compiled: Compiled, length: pages.Length) -> Editio
 
   {
     if front.any(page => layout.height(page) > length) { fail TooTall {} }
-    ordered = shuffle.reorder(compiled.book, ordering.page_order(compiled.book.passages, length))
-    Edition { front, pages: pages.set(ordered.passages, length), book: ordered }
+    order = ordering.page_order(compiled.book.passages, length, language)
+    ordered = shuffle.reorder(compiled.book, order)
+    Edition { front, pages: pages.set(ordered.passages, length, language), book: ordered }
   } catch TooTall(_) {
     fail refusal(tale, compiled.explored)
   }
@@ -117,10 +119,11 @@ fn refusal(tale: Story, explored: Exploration) -> Mistake {
 
 // This goes by the draft, since a passage of the book can stand for several scenes.
 fn lines_by_scene(tale: Story, explored: Exploration) -> List<Int> {
+  language = english
   var by_scene = List.filled(tale.scenes.size, 0), by_wording = Map<Frozen<Wording>, Int>()
   for position, passage in explored.draft.passages {
     lines = by_wording.get_or_insert_by(passage.wording, () => {
-      blocks.cut(passage, position).map(pages.lines_needed).max()
+      blocks.cut(passage, position, language).map(pages.lines_needed).max()
         else panic("a passage has a block")
     })
 

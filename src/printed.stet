@@ -5,20 +5,35 @@
 part of layout
 
 // Every passage comes once, in order. `passage_text` is proved to give `printed_passage`.
-pub spec fn printed_book(title: Text?, passages: [Passage], style: Style) -> [u8] {
+pub spec fn printed_book(
+  title: Text?,
+  passages: [Passage],
+  style: Style,
+  language: Language,
+) -> [u8] {
   front = if title is some(text) { title_text(text, style).bytes } else { [] }
   front + range_list(0, passages.size)
-    .flat_map(position => passage_text(passages[position], position, style).bytes)
+    .flat_map(position => passage_text(passages[position], position, style, language).bytes)
 }
 
-pub spec fn printed_passage(passage: Passage, position: Size, style: Style) -> [u8] {
+pub spec fn printed_passage(
+  passage: Passage,
+  position: Size,
+  style: Style,
+  language: Language,
+) -> [u8] {
   heading = "— {position + 1} —"
-  ending = if passage.targets.size == 0 { margin("THE END", style).bytes + "THE END\n" } else { [] }
+  ending = if passage.targets.size == 0 {
+    margin(language.the_end, style).bytes + language.the_end.bytes + "\n"
+  } else {
+    []
+  }
+
   margin(heading, style).bytes
     + heading.bytes
     + "\n\n"
     + printed_prose(passage.wording.text, style)
-    + printed_choices(passage, passage.wording.labels.size, style)
+    + printed_choices(passage, passage.wording.labels.size, style, language)
     + ending
     + "\n\n"
 }
@@ -30,19 +45,25 @@ spec fn printed_prose(prose: Str, style: Style) -> [u8] {
   })
 }
 
-spec fn printed_choices(passage: Passage, count: Int, style: Style) -> [u8] {
+spec fn printed_choices(passage: Passage, count: Int, style: Style, language: Language) -> [u8] {
   decreases count
 
   label = passage.wording.labels.get(count - 1) else return []
   target = passage.targets.get(count - 1) else return []
-  printed_choices(passage, count - 1, style) + printed_choice(label, target, style) + "\n"
+  printed_choices(passage, count - 1, style, language)
+    + printed_choice(label, target, style, language)
+    + "\n"
 }
 
-spec fn printed_choice(label: Str, target: Size, style: Style) -> [u8] {
+spec fn printed_choice(label: Str, target: Size, style: Style, language: Language) -> [u8] {
   digits = signed_decimal(target + 1)
-  if label.size == 0 { return "Turn to " + digits + "." }
+  if label.size == 0 {
+    return language.capitalized_turn_to.bytes + " " + digits + "."
+  }
+
+  direction = language.turn_to.bytes + " " + digits
   match style {
-    :wrapped => dotted_label(label, 8 + digits.size).bytes + " turn to " + digits
-    :unwrapped => label.bytes + "\tturn to " + digits
+    :wrapped => dotted_label(label, language.turn_to, digits.size).bytes + " " + direction
+    :unwrapped => label.bytes + "\t" + direction
   }
 }

@@ -39,6 +39,15 @@ pub data Scene { line: Int, name: Text, text: List<Piece>, choices: List<Choice>
 
 pub data Title { line: Int, text: Text }
 
+// What the book says for itself. A choice without a label begins with `capitalized_turn_to`.
+pub data Language { turn_to: Text, capitalized_turn_to: Text, the_end: Text }
+
+pub const english = Language {
+  turn_to: "turn to",
+  capitalized_turn_to: "Turn to",
+  the_end: "THE END",
+}
+
 // It starts in its first scene.
 pub data Story { title: Title? = none, variables: List<Variable>, scenes: List<Scene> }
 
