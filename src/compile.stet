@@ -6,7 +6,7 @@ import ./layout
 import ./meaning
 import ./merge
 import ./shuffle
-import ./story { Story, english }
+import ./story { Story }
 
 pub data Compiled { book: Book, lines: Int, costs: List<Cost>, explored: Exploration }
 
@@ -39,7 +39,7 @@ pub fn compile(story: Story, limit: Limit, seed: Int) -> Compiled {
 
   explored = explore.explore(story, limit)
   merged = merge.merge(explored.draft)
-  language = english
+  language = story.language()
   lines = merged.book.passages.map(passage => layout.line_count(passage, language))
   Compiled {
     book: shuffle.shuffle(merged.book, seed),

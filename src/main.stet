@@ -11,7 +11,7 @@ import ./pages
 import ./paging
 import ./parse/stories
 import ./report
-import ./story { Language, Mistake, english }
+import ./story { Language, Mistake }
 import ./typed_numbers
 import ./warnings
 
@@ -84,7 +84,7 @@ fn run(options: Options) {
           story.title?.text,
           made.book.passages,
           if options.no_wrap { :unwrapped } else { :wrapped },
-          english,
+          story.language(),
         )
     }
   }
@@ -117,7 +117,7 @@ fn run(options: Options) {
     page_count = edition.page_count()
   } else {
     style: layout.Style = if options.no_wrap { :unwrapped } else { :wrapped }
-    write_book(tale.title?.text, compiled.book, style, english, options)
+    write_book(tale.title?.text, compiled.book, style, tale.language(), options)
   }
 
   for warning in warnings.find(tale, compiled.explored) {

@@ -712,3 +712,50 @@ test "a paged book has no spoiler and no long page, and reads as the unpaged one
 
   expect with_spoilers_before > 300
 }
+
+const oja: [u8] = embed "../test/words/oja.story"
+const oja_book: [u8] = embed "../test/words/oja.txt"
+const kasuwa: [u8] = embed "../test/words/kasuwa.story"
+const kasuwa_book: [u8] = embed "../test/words/kasuwa.txt"
+const danfo: [u8] = embed "../test/words/danfo.story"
+const danfo_book: [u8] = embed "../test/words/danfo.txt"
+const oja_paged: [u8] = embed "../test/words/oja-paged.story"
+const oja_paged_book: [u8] = embed "../test/words/oja-paged.txt"
+const karshe: [u8] = embed "../test/words/karshe.story"
+const karshe_book: [u8] = embed "../test/words/karshe.txt"
+
+fn expect_book(source: [u8], options: Str, expected: [u8]) {
+  with_story(source, () => {
+    for is_saved in [false, true] {
+      expect printed_book(options, is_saved) == expected.utf8_lossy()
+    }
+  })
+}
+
+test "a story can give its own words for 'turn to' and THE END" with scenarios {
+  expect_book(oja, "", oja_book)
+}
+
+test "they follow the tab with --no-wrap, and a line in a scene is prose" with scenarios {
+  expect_book(kasuwa, "--no-wrap", kasuwa_book)
+}
+
+test "wide words make the labels wrap sooner" with scenarios { expect_book(danfo, "", danfo_book) }
+
+test "a paged book has them too" with scenarios {
+  expect_pages(oja_paged, "--lines 12", oja_paged_book, "3 passages, 6 pages.")
+}
+
+test "their braces are printed, and what isn't given stays in English" with scenarios {
+  expect_book(karshe, "", karshe_book)
+}
+
+test "words that are given twice, too wide or empty stop the book" with scenarios {
+  (source, line) = each(
+    ("turn to: lọ sí\nthe end: ÒPIN\nturn to: je zuwa\n== a\nA.\n", 3),
+    ("title: Danfo\nturn to: abeg waka go that one\n== a\nA.\n* Go -> b\n== b\nB.\n", 2),
+    ("turn to: lọ sí\nthe end:\n== a\nA.\n", 2),
+  )
+
+  with_story(source, () => expect_refusal_at(line))
+}

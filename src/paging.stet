@@ -8,7 +8,7 @@ import ./ordering
 import ./pages { Page, TooTall }
 import ./play { Wording }
 import ./shuffle
-import ./story { Mistake, Story, english }
+import ./story { Mistake, Story }
 
 // `front` has the text of the pages before the passages, which are numbered as in `book`.
 pub data Edition { front: List<Text>, book: Book, pages: List<Page> }
@@ -39,7 +39,7 @@ pub fn paginate(tale: Story, compiled: Compiled, length: pages.Length) -> Editio
 
   claim if succeeds {
     pages.all_blocks(result.pages)
-      == pages.blocks_of(result.book.passages, result.book.passages.size, english)
+      == pages.blocks_of(result.book.passages, result.book.passages.size, tale.language())
   }
 
   // No page has too many lines, as it's printed.
@@ -47,7 +47,7 @@ pub fn paginate(tale: Story, compiled: Compiled, length: pages.Length) -> Editio
     every text in result.printed_pages() { pages.line_count(text.bytes) <= length }
   }
 
-  language = english
+  language = tale.language()
   front: List<Text> = if tale.title is some(title) {
     [layout.title_page(title.text), ""]
   } else {
@@ -119,7 +119,7 @@ fn refusal(tale: Story, explored: Exploration) -> Mistake {
 
 // This goes by the draft, since a passage of the book can stand for several scenes.
 fn lines_by_scene(tale: Story, explored: Exploration) -> List<Int> {
-  language = english
+  language = tale.language()
   var by_scene = List.filled(tale.scenes.size, 0), by_wording = Map<Frozen<Wording>, Int>()
   for position, passage in explored.draft.passages {
     lines = by_wording.get_or_insert_by(passage.wording, () => {

@@ -1,4 +1,5 @@
 // A story as its writer gave it, with each name replaced by a position in one of its lists.
+import unicode
 import ./meaning
 
 // A position in a variable's list of values. It's one byte because every situation holds one for
@@ -37,7 +38,8 @@ pub data Choice {
 // A scene without choices is an ending.
 pub data Scene { line: Int, name: Text, text: List<Piece>, choices: List<Choice> = [] }
 
-pub data Title { line: Int, text: Text }
+// Words that are given above the first scene, and have no tags or backslashes to be read.
+pub data Phrase { line: Int, text: Text }
 
 // What the book says for itself. A choice without a label begins with `capitalized_turn_to`.
 pub data Language { turn_to: Text, capitalized_turn_to: Text, the_end: Text }
@@ -49,7 +51,35 @@ pub const english = Language {
 }
 
 // It starts in its first scene.
-pub data Story { title: Title? = none, variables: List<Variable>, scenes: List<Scene> }
+pub data Story {
+  title: Phrase? = none,
+  turn_to: Phrase? = none,
+  the_end: Phrase? = none,
+  variables: List<Variable>,
+  scenes: List<Scene>,
+}
+
+pub fn Story.language(self) -> Language {
+  // The story's own words are used, and the English stays for any that it doesn't give.
+  claim result.turn_to == (@turn_to?.text else "turn to")
+  claim result.the_end == (@the_end?.text else "THE END")
+  claim if @turn_to is none { result.capitalized_turn_to == "Turn to" }
+
+  var language = english
+  if @turn_to is some(phrase) {
+    language.turn_to = phrase.text
+    language.capitalized_turn_to = capitalized(phrase.text)
+  }
+
+  if @the_end is some(phrase) { language.the_end = phrase.text }
+  language
+}
+
+// Some capitals, such as that of ǰ, take more than one character.
+fn capitalized(text: Str) -> Text {
+  first = text.chars.first() else return ""
+  unicode.upper(text[..first.utf8_size()]) + text[first.utf8_size()..]
+}
 
 // Something for the writer to mend, at a line of the story's file.
 pub data Mistake { line: Int, message: Text }

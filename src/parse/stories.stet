@@ -1,11 +1,15 @@
-// Reads a story's file: its title and variables, and then its scenes. README.md shows the format.
+// Reads a story's file: its title, own words and variables, and then its scenes. README.md shows
+// the format.
 import unicode
 import /src/spacing
-import /src/story { Mistake, Scene, Story, Title }
+import /src/story { Mistake, Phrase, Scene, Story }
 import /src/typed_numbers
 import ./prose { Line }
 import ./scenes { Names }
 import ./variables
+
+const max_turn_to_columns = 20
+const max_the_end_columns = 64
 
 // A scene that hasn't been parsed yet. The heading's text is its name.
 type Section { heading: Line, lines: List<Line> = [] }
@@ -87,8 +91,30 @@ fn add_declaration(edit tale: Story, line: Line) {
       fail line.mistake("the title says to turn to a number. Reword it, or spell the number out")
     }
 
-    tale.title = Title { line: line.number, text: spacing.tidy(title) }
+    tale.title = Phrase { line: line.number, text: spacing.tidy(title) }
+  } else if line.text.starts_with("turn to:") {
+    tale.turn_to = parse_own_words(line, tale.turn_to, max_turn_to_columns)
+  } else if line.text.starts_with("the end:") {
+    tale.the_end = parse_own_words(line, tale.the_end, max_the_end_columns)
   } else {
     fail line.mistake("expected 'title:', 'variable' or a scene's heading, such as '== market'")
   }
+}
+
+// Reads a line such as `turn to: lọ sí`. `earlier` is from any other line of its kind.
+fn parse_own_words(line: Line, earlier: Phrase?, max_columns: Int) -> Phrase {
+  (name, some(typed)) = line.text.cut(':') else panic("the line has a colon")
+  if earlier is not none {
+    fail line.mistake("the story already has words for '{name}'")
+  }
+
+  text = spacing.tidy(typed)
+  width = unicode.display_width(text)
+  if not (1 <= width <= max_columns) {
+    fail line.mistake(
+      "the words for '{name}' have to be 1 to {max_columns} columns wide, not {width}"
+    )
+  }
+
+  Phrase { line: line.number, text }
 }

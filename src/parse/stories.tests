@@ -175,3 +175,42 @@ test "a title or a label can have any of them" {
   tale = parse("title: {words}\nvariable x: no, yes\n== a\n* {words} -> a")
   expect tale.title?.text == words and play.view(tale, play.opening(tale)).wording.labels == [words]
 }
+
+test "a story's own words are read as a title is, in any order with the rest" {
+  lines: List<Text> = [
+    "turn to:\tlo\u{323}  \u{a0}sí ",
+    `the end:{Ò}  \PIN: //`,
+    "title: Ọjà",
+    "variable x: no",
+  ]
+  first = each(0..4)
+  tale = parse("{(lines[first..] + lines[..first]).join("\n")}\n== a")
+  expect tale.turn_to?.text == "l\u{1ecd} sí" and tale.the_end?.text == `{Ò} \PIN: //`
+}
+
+test "inside a scene, such lines are prose" {
+  tale = parse("== a\nturn to: lọ sí\nthe end:")
+  expect tale.language() == story.english
+  expect play.view(tale, play.opening(tale)).wording.text == "turn to: lọ sí the end:"
+}
+
+test "the words can't be empty, too wide or given twice" {
+  (name, most) = each(("turn to", 20), ("the end", 64))
+  for words in ["o", "ọ̀".repeat(most), "次".repeat(most / 2), "o    {"o".repeat(most - 2)}"] {
+    expect complaint("\n{name}: {words}\n== a") == "accepted"
+  }
+
+  for (words, width) in [
+    ("", 0),
+    ("\u{a0}\u{200e}", 0),
+    ("\u{300}", 0),
+    ("o".repeat(most + 1), most + 1),
+    ("o{"次".repeat(most / 2)}", most + 1),
+  ] {
+    expect complaint("\n{name}: {words}\n== a")
+      == "2: the words for '{name}' have to be 1 to {most} columns wide, not {width}"
+  }
+
+  expect complaint("{name}: {name}\ntitle: A\n{name}: {name}\n== a")
+    == "3: the story already has words for '{name}'"
+}
