@@ -759,3 +759,7 @@ test "words that are given twice, too wide or empty stop the book" with scenario
 
   with_story(source, () => expect_refusal_at(line))
 }
+
+test "so does a number that the writer typed after her own words" with scenarios {
+  with_story("turn to: lọ sí\n{on_the_road("Ọ̀nà pín. Lọ sí 12.")}", () => expect_refusal_at(6))
+}

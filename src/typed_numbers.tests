@@ -40,3 +40,48 @@ test "so is a paragraph that could be taken for a passage's heading" {
 test "of several, it's the first in the file that's named, and not the first that's read" {
   expect complaint("== a\n-> c\n== b\nTurn to 4.\n== c\nTurn to 5.\n-> b") == "4: {own_number}"
 }
+
+test "a number is refused after the story's own words too, and still after the English ones" {
+  words = each(
+    "Lọ sí 12.",
+    "LỌ SÍ 12",
+    "Tàbí—lọ\u{a0}sí page 12.",
+    "Lo\u{ad}\u{323} si\u{301} \u{200e}12.",
+    `Lọ {if x}bá{else}sí{end} 12.`,
+    "Turn to 12.",
+  )
+
+  expect complaint("turn to: lọ sí\n== a\n{words}") == "3: {own_number}"
+  expect complaint("turn to: Lọ\u{a0}Sí\n== a\n* {words} -> a") == "4: {own_number}"
+}
+
+test "even if those words overlap themselves" {
+  expect complaint("turn to: waka waka\n== a\nKwaka waka waka 12.") == "3: {own_number}"
+}
+
+test "but not after other words, or in a story that doesn't give them" {
+  expect complaint("turn to: lọ\n== a\nLọ sí 12. Ọpọlọ 2, ọ̀pọ̀lọ 3. Lo 4. Lọ̀ 5. Lọ.") == "accepted"
+  expect complaint("the end: lọ sí\n== a\nLọ sí 12.") == "accepted"
+}
+
+test "the title and the words themselves can't have one, whichever line comes first" {
+  (lines, line) = each(
+    ("title: Lọ sí 12\nturn to: lọ sí", 2),
+    ("turn to: lọ sí\ntitle: Lọ sí 12", 3),
+    ("the end: Lọ sí 1\nturn to: lọ sí", 2),
+    ("the end: Now turn to 1", 2),
+    ("turn to: turn to 5 or", 2),
+  )
+
+  expect complaint("{lines}\n== a\n-> b\n== b\nTurn to 3.") == "{line}: {number_in_phrase}"
+  expect complaint("the end: — 2 —\n== a") == "2: {own_heading}"
+}
+
+test "unless no reader is shown them" {
+  expect complaint("the end: Now turn to 1\n== a\n-> a\n== attic") == "accepted"
+  expect complaint("turn to: turn to 5 or\n== a\n== attic\n-> a") == "accepted"
+}
+
+test "the book's own numbers can follow any words" {
+  expect complaint("turn to: turn to page\nthe end: End of part 1\n== a\n-> b\n== b") == "accepted"
+}

@@ -87,7 +87,7 @@ fn add_declaration(edit tale: Story, line: Line) {
     tale.variables.push(variables.parse(edit tokens, tale.variables))
   } else if line.text.strip_prefix("title:") is some(title) {
     if tale.title is not none { fail line.mistake("the story already has a title") }
-    if typed_numbers.has_direction(title) {
+    if typed_numbers.has_direction(title, own_words: none) {
       fail line.mistake("the title says to turn to a number. Reword it, or spell the number out")
     }
 
