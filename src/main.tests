@@ -330,7 +330,7 @@ test "the printed book reads as the story does, and has no passage to spare" wit
       is_wrapped = index % 3 != 0
       options = if is_wrapped { "--seed {index}" } else { "--seed {index} --no-wrap" }
       printed = printed_book(options, is_saved: index % 2 == 0)
-      edition = reader.read_edition(printed, tale.title, is_wrapped)
+      edition = reader.read_edition(printed, tale, is_wrapped)
 
       found_at = edition.read_beside(tale)
       expect Set.of(found_at.values()) == Set.of(edition.entries.keys())
@@ -359,7 +359,7 @@ test "a story is refused exactly when a reader could be shown a typed number" wi
         refused += 1
       } else {
         printed = printed_book("--no-wrap", is_saved: false)
-        _ = reader.read_edition(printed, plain.title, is_wrapped: false).read_beside(numbered.tale)
+        _ = reader.read_edition(printed, plain, is_wrapped: false).read_beside(numbered.tale)
         hidden += 1
       }
     },
@@ -506,7 +506,7 @@ test "the report agrees with what a model counts in the printed book" with scena
     for index, tale in writer.sound_tales(1000) {
       write_file("story", tale.source())
       printed = run_command("story --seed {index}")
-      edition = reader.read_edition(printed.stdout, tale.title, is_wrapped: true)
+      edition = reader.read_edition(printed.stdout, tale, is_wrapped: true)
       charges = accounts.charges(tale, edition, edition.read_beside(tale))
       told = printed.stderr.lines().filter(line => not line.starts_with("warning: "))
 
@@ -664,7 +664,7 @@ test "the pages, or the refusal, are those that a model makes from the unpaged b
     () => for index, tale in writer.sound_tales(600) {
       write_file("story", tale.source())
       unpaged = printed_book("--seed {index}", is_saved: false)
-      edition = reader.read_edition(unpaged, tale.title, is_wrapped: true)
+      edition = reader.read_edition(unpaged, tale, is_wrapped: true)
       (line, needed) = greatest_need(tale, unpaged, edition)
       if needed > 10 {
         short = run_command("story --paged --lines {10 + index % (needed - 10)}")
@@ -696,14 +696,15 @@ test "a paged book has no spoiler and no long page, and reads as the unpaged one
     "",
     () => for index, tale in writer.sound_tales(600) {
       write_file("story", tale.source())
-      unpaged = browser.leaf_through(printed_book("", is_saved: false), is_paged: false)
+      unpaged =
+        browser.leaf_through(printed_book("", is_saved: false), tale.lead(), is_paged: false)
       length = 24 + index % 40
       printed = printed_book("--seed {index} --paged --lines {length}", is_saved: index % 2 == 0)
       for page in printed.split('\u{c}') {
         expect page.count("\n") <= length and (page.is_empty() or page.ends_with("\n"))
       }
 
-      paged = browser.leaf_through(printed, is_paged: true)
+      paged = browser.leaf_through(printed, tale.lead(), is_paged: true)
       expect not browser.has_spoiler(paged)
       browser.expect_alike(unpaged, paged)
       if browser.has_spoiler(unpaged) { with_spoilers_before += 1 }
@@ -762,4 +763,46 @@ test "words that are given twice, too wide or empty stop the book" with scenario
 
 test "so does a number that the writer typed after her own words" with scenarios {
   with_story("turn to: lọ sí\n{on_the_road("Ọ̀nà pín. Lọ sí 12.")}", () => expect_refusal_at(6))
+}
+
+test "the words change no passage's number, and no choice's destination" with scenarios {
+  set_time_limit(120s)
+  var with_more_lines = 0
+  with_story(
+    "",
+    () => for index, tale in writer.sound_tales(400) {
+      is_wrapped = index % 4 != 0
+      options = if is_wrapped { "--seed {index}" } else { "--seed {index} --no-wrap" }
+      plain = Tale { ..tale, turn_to: none, the_end: none }
+      worded = Tale {
+        ..tale,
+        turn_to: writer.leads[index % writer.leads.size],
+        the_end: writer.endings[index % writer.endings.size],
+      }
+
+      editions = [plain, worded].map(version => {
+        write_file("story", version.source())
+        reader.read_edition(printed_book(options, is_saved: false), version, is_wrapped)
+      })
+
+      (before, after) = (editions[0].entries, editions[1].entries)
+      expect after.size == before.size
+      for number, entry in before {
+        expect after[number].sight == entry.sight and after[number].numbers == entry.numbers
+      }
+
+      if before.any((number, entry) => after[number].lines > entry.lines) { with_more_lines += 1 }
+    },
+  )
+
+  expect with_more_lines > 10
+}
+
+test "giving the English words changes nothing" with scenarios {
+  options = each("", "--no-wrap", "--paged")
+  with_story(ferry, () => {
+    usual = run_command("story {options}")
+    write_file("story", concat(["turn to: turn to\nthe end: THE END\n", ferry]))
+    expect usual.exit_code == 0 and run_command("story {options}") == usual
+  })
 }

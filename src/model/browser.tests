@@ -1,12 +1,13 @@
 // Leafs through a paged book. It knows nothing of how pages are filled or passages are ordered, so
 // it can catch a mistake that printer.tests repeats.
 import ./reader
+import ./tales { Lead }
 
 // A passage's lines below its heading, without the blank ones or a choice's dots and number.
 pub data Found { lines: List<Text> = [], numbers: List<Int> = [], spreads: Set<Int> = Set() }
 
 // The passages in the order of their numbers. A book without pages is all on one spread.
-pub fn leaf_through(printed: Str, is_paged: Bool) -> List<Found> {
+pub fn leaf_through(printed: Str, lead: Lead, is_paged: Bool) -> List<Found> {
   var found = List<Found>()
   for index, page in printed.split('\u{c}') {
     for row, line in page.lines() {
@@ -19,7 +20,7 @@ pub fn leaf_through(printed: Str, is_paged: Bool) -> List<Found> {
       if line.is_empty() or (is_paged and row == 0) { continue }
       edit passage = found.last() else continue
       passage.spreads.add((index + 1) / 2)
-      if reader.direction(line) is some((label, number)) {
+      if reader.direction(line, lead) is some((label, number)) {
         passage.lines.push(label)
         passage.numbers.push(number)
       } else {

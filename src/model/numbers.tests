@@ -25,7 +25,10 @@ pub fn with_typed_number(take tale: Tale, seed: Int) -> Numbered {
   at = rng.below(tale.scenes.size)
   variable = rng.below(tale.variables.size)
   check = Check.compare(variable, :equal, rng.below(tale.variables[variable].values.size))
-  direction = directions[rng.below(directions.size)]
+  var direction = directions[rng.below(directions.size)]
+  if tale.turn_to is some(lead) and rng.chance(0.5) {
+    direction = Wording { before: " {lead.capital} ", hinge: "12", innocent: "ọjà", after: ". " }
+  }
 
   // Place 0 is the scene's text, and the others are its labels.
   place = rng.between(0, tale.scenes[at].choices.size)

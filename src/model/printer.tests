@@ -1,7 +1,7 @@
 // Cuts a book that was printed without --paged into pages, as a person would: she tries each
 // waiting passage on a copy of her pages, and fills a page by backing up to where it may end.
-import unicode
 import ./reader { Edition }
+import ./tales { Lead }
 
 // `number` is the passage's in the book without pages.
 data Row { number: Int, text: Text }
@@ -27,7 +27,10 @@ pub fn paged(unpaged: Str, edition: Edition, has_title: Bool, length: Int) -> Te
     place(edit pages, number, sections[number - 1].lines(), length)
   }
 
-  title + List.filled_by(pages.size, at => page_text(pages[at], at + 1, new_numbers)).join("\u{c}")
+  title
+    + List
+      .filled_by(pages.size, at => page_text(pages[at], at + 1, new_numbers, edition.lead))
+      .join("\u{c}")
 }
 
 fn place(edit pages: Pages, number: Int, lines: [Str], length: Int) {
@@ -78,23 +81,22 @@ fn is_linked_at_heading(pages: Pages, number: Int, edition: Edition) -> Bool {
   }
 }
 
-fn page_text(rows: [Row], page_number: Int, new_numbers: Map<Int, Int>) -> Text {
+fn page_text(rows: [Row], page_number: Int, new_numbers: Map<Int, Int>, lead: Lead) -> Text {
   if rows.is_empty() { return "" }
   (first, last) = (new_numbers[rows[0].number], new_numbers[rows[rows.size - 1].number])
   head = if first == last { "{first}" } else { "{first}–{last}" }
   indent = if page_number % 2 == 1 { 64 - head.char_count() } else { 0 }
   "{" ".repeat(indent)}{head}\n\n"
-    + rows.map(row => "{renumbered(row.text, new_numbers)}\n").join("")
+    + rows.map(row => "{renumbered(row.text, new_numbers, lead)}\n").join("")
 }
 
-fn renumbered(line: Str, new_numbers: Map<Int, Int>) -> Text {
+fn renumbered(line: Str, new_numbers: Map<Int, Int>, lead: Lead) -> Text {
   if reader.heading_number(line) is some(number) {
     heading = "— {new_numbers[number]} —"
     return " ".repeat((64 - heading.char_count()) / 2) + heading
   }
 
-  (label, number) = reader.direction(line) else return line
-  if label.is_empty() { return "Turn to {new_numbers[number]}." }
-  ending = " turn to {new_numbers[number]}"
-  label + ".".repeat(max(64 - unicode.display_width(label) - ending.size, 1)) + ending
+  (label, number) = reader.direction(line, lead) else return line
+  if label.is_empty() { return "{lead.capital} {new_numbers[number]}." }
+  reader.with_dots(label, " {lead.plain} {new_numbers[number]}")
 }

@@ -1,22 +1,22 @@
 // Reads a book from its printed text alone, as a person would.
 import unicode
-import ./tales { Sight, State, Tale }
+import ./tales { Lead, Sight, State, Tale }
 
 // `lines` is the room that it takes, with the gap below it.
 pub data Entry { sight: Sight, numbers: List<Int>, lines: Int }
-pub data Edition { entries: Map<Int, Entry> }
+pub data Edition { entries: Map<Int, Entry>, lead: Lead }
 
 // It expects every line to be part of the title or of a passage, and the numbers to run from 1.
-pub fn read_edition(printed: Str, title: Text?, is_wrapped: Bool) -> Edition {
+pub fn read_edition(printed: Str, tale: Tale, is_wrapped: Bool) -> Edition {
   if is_wrapped { expect printed.lines().all(fits_the_page) }
   var sections = printed.split_text("\n\n\n").list()
   expect sections.pop() == ""
-  if title is some(text) { expect read_title(sections.remove(0), is_wrapped) == text }
+  if tale.title is some(text) { expect read_title(sections.remove(0), is_wrapped) == text }
   var entries = Map<Int, Entry>()
   for index, section in sections {
     blocks = section.split_text("\n\n").list()
     expect blocks[0].trim() == "— {index + 1} —"
-    choices = read_choices(blocks[blocks.size - 1], is_wrapped)
+    choices = read_choices(blocks[blocks.size - 1], tale, is_wrapped)
     sight = Sight {
       paragraphs: blocks[1..blocks.size - 1].map(block => read_paragraph(block, is_wrapped)),
       labels: choices.map(choice => choice.0),
@@ -26,7 +26,7 @@ pub fn read_edition(printed: Str, title: Text?, is_wrapped: Bool) -> Edition {
     entries[index + 1] = Entry { sight, numbers, lines: section.lines().size + 2 }
   }
 
-  Edition { entries }
+  Edition { entries, lead: tale.lead() }
 }
 
 // Only a word that's too long for any row may stick out, with a choice's star and number.
@@ -45,21 +45,55 @@ fn read_paragraph(block: Str, is_wrapped: Bool) -> Text {
 }
 
 // Each label, with what follows its "turn to".
-fn read_choices(block: Str, is_wrapped: Bool) -> List<(Text, Text)> {
-  if block.trim() == "THE END" { return [] }
-  if block.strip_prefix("Turn to ")?.strip_suffix(".") is some(number) { return [("", number)] }
+fn read_choices(block: Str, tale: Tale, is_wrapped: Bool) -> List<(Text, Text)> {
+  (lead, ending) = (tale.lead(), tale.the_end else "THE END")
+  margin = if is_wrapped { (64 - unicode.display_width(ending)) / 2 } else { 0 }
+  if block == " ".repeat(margin) + ending { return [] }
+  if block.strip_prefix("{lead.capital} ")?.strip_suffix(".") is some(number) {
+    return [("", number)]
+  }
+
   rows: Text = if is_wrapped { block.replace("\n    ", " ") } else { block }
-  rows.lines().map(row => read_choice(row, is_wrapped) else panic("that isn't a choice"))
+  choices =
+    rows.lines().map(row => read_choice(row, lead, is_wrapped) else panic("that isn't a choice"))
+  if is_wrapped {
+    expect block == choices.map(((label, number)) => typeset(label, lead, number)).join("\n")
+  }
+
+  choices
 }
 
-fn read_choice(row: Str, is_wrapped: Bool) -> (Text, Text)? {
+// How a choice with a label has to look, when it's wrapped.
+fn typeset(label: Str, lead: Lead, number: Str) -> Text {
+  room = min(42, 49 - unicode.display_width(lead.plain))
+  var above = "", indent = "  * ", row = ""
+  for word in label.words() {
+    if row.is_empty() {
+      row = word
+    } else if unicode.display_width("{row} {word}") <= room {
+      row.add(" {word}")
+    } else {
+      above.add("{indent}{row}\n")
+      (indent, row) = ("    ", word)
+    }
+  }
+
+  above + with_dots("{indent}{row} ", " {lead.plain} {number}")
+}
+
+// The line ends in column 64, if that leaves room for a dot.
+pub fn with_dots(left: Str, right: Str) -> Text {
+  left + ".".repeat(max(64 - unicode.display_width(left + right), 1)) + right
+}
+
+fn read_choice(row: Str, lead: Lead, is_wrapped: Bool) -> (Text, Text)? {
   if not is_wrapped {
-    (label, number) = row.cut_text("\tturn to ")
+    (label, number) = row.cut_text("\t{lead.plain} ")
     return (label, try number)
   }
 
-  (with_dots, number) = (try row.strip_prefix("  * ")).cut_last_text(". turn to ")
-  (try with_dots.trim_end_chars(".").strip_suffix(" "), try number)
+  (dotted, number) = (try row.strip_prefix("  * ")).cut_last_text(". {lead.plain} ")
+  (try dotted.trim_end_chars(".").strip_suffix(" "), try number)
 }
 
 // Reads the book and the story side by side, along every choice, and expects them to agree. Returns
@@ -107,11 +141,11 @@ pub fn heading_number(line: Str) -> Int? {
 }
 
 // What comes before the dots of a choice's last line, and the number that it says to turn to.
-pub fn direction(line: Str) -> (Text, Int)? {
-  if line.strip_prefix("Turn to ")?.strip_suffix(".")?.to_int() is some(number) {
+pub fn direction(line: Str, lead: Lead) -> (Text, Int)? {
+  if line.strip_prefix("{lead.capital} ")?.strip_suffix(".")?.to_int() is some(number) {
     return ("", number)
   }
 
-  (with_dots, digits) = line.cut_last_text(". turn to ")
-  (with_dots.trim_end_chars("."), try digits?.to_int())
+  (dotted, digits) = line.cut_last_text(". {lead.plain} ")
+  (dotted.trim_end_chars("."), try digits?.to_int())
 }

@@ -27,20 +27,34 @@ pub type Verb = set(Int) | raise | lower
 pub data Action { variable: Int, verb: Verb, check: Check? }
 pub data Choice { label: List<Part>, gate: Check?, actions: List<Action>, target: Int }
 pub data Scene { text: List<Part>, choices: List<Choice> }
-pub data Tale { title: Text?, variables: List<Variable>, scenes: List<Scene> }
+
+// Words for "turn to", as they end a choice with a label and as they begin one without.
+pub data Lead { plain: Text, capital: Text }
+
+pub data Tale {
+  title: Text?,
+  turn_to: Lead?,
+  the_end: Text?,
+  variables: List<Variable>,
+  scenes: List<Scene>,
+}
 
 pub data State { scene: Int, values: List<Int> }
 pub data Sight { paragraphs: List<Text>, labels: List<Text> }
 pub data Turn { sight: Sight, next: List<State> }
 
+pub fn Tale.lead(self) -> Lead { @turn_to else Lead { plain: "turn to", capital: "Turn to" } }
+
 pub fn Tale.source(self) -> Text {
   var source = if @title is some(title) { "title: {title}\n" } else { "" }
+  if @the_end is some(words) { source.add("the end: {words}\n") }
   for variable in @variables {
     source.add("variable {variable.name}: {variable.values.join(", ")}")
     if variable.start is some(start) { source.add(" (starts at {variable.values[start]})") }
     source.add("\n")
   }
 
+  if @turn_to is some(lead) { source.add("turn to: {lead.plain}\n") }
   for number, scene in @scenes {
     source.add("== s{number}\n{@parts_source(scene.text)}\n")
     for choice in scene.choices {

@@ -1,6 +1,6 @@
 // Makes up stories that use every part of the format. Some have mistakes that only show in play.
 import random { Rng }
-import ./tales { Action, Arm, Check, Choice, Part, Phrase, Relation, Scene, Tale, Variable }
+import ./tales { Action, Arm, Check, Choice, Lead, Part, Phrase, Relation, Scene, Tale, Variable }
 
 const known_variables: List<Variable> = [
   Variable { name: "wet", values: ["no", "yes"] },
@@ -13,6 +13,16 @@ const long_sentence = "Bọ́lá waits for you under the almond tree with her ar
 const long_word = "N{"o".repeat(70)}! "
 
 const titles: List<Text> = ["The Toll", "The Toll: {long_sentence.trim()}"]
+
+pub const leads: List<Lead> = [
+  Lead { plain: "lọ sí", capital: "Lọ sí" },
+  Lead { plain: "ẹ̀ lọ sí ojú ìwé", capital: "Ẹ̀ lọ sí ojú ìwé" },
+  Lead { plain: "ƙara zuwa", capital: "Ƙara zuwa" },
+  Lead { plain: "abeg waka go dis one", capital: "Abeg waka go dis one" },
+  Lead { plain: "次へ", capital: "次へ" },
+]
+
+pub const endings: List<Text> = ["Ọ̀RỌ̀ PARÍ", `{ƘARSHE}`, "E don finish{"!".repeat(52)}"]
 
 const label_phrases: List<Phrase> = [
   Phrase { typed: "Sun", shown: "Sun" },
@@ -43,7 +53,10 @@ pub fn random_tale(seed: Int) -> Tale {
   title: Text? = if rng.chance(0.5) { titles[seed % titles.size] } else { none }
   scene_count = rng.between(1, 8)
   var writer = Writer { rng, variables, scene_count }
-  Tale { title, variables, scenes: List.filled_by(scene_count, _ => writer.scene()) }
+  scenes = List.filled_by(scene_count, _ => writer.scene())
+  turn_to: Lead? = if writer.rng.chance(0.4) { leads[seed % leads.size] } else { none }
+  the_end: Text? = if writer.rng.chance(0.4) { endings[seed % endings.size] } else { none }
+  Tale { title, turn_to, the_end, variables, scenes }
 }
 
 pub fn sound_tales(count: Size) -> List<Tale> {

@@ -92,18 +92,23 @@ fn add_declaration(edit tale: Story, line: Line) {
     }
 
     tale.title = Phrase { line: line.number, text: spacing.tidy(title) }
-  } else if line.text.starts_with("turn to:") {
-    tale.turn_to = parse_own_words(line, tale.turn_to, max_turn_to_columns)
-  } else if line.text.starts_with("the end:") {
-    tale.the_end = parse_own_words(line, tale.the_end, max_the_end_columns)
+  } else if declares(line, "turn to") {
+    tale.turn_to = parse_own_words(line, "turn to", tale.turn_to, max_turn_to_columns)
+  } else if declares(line, "the end") {
+    tale.the_end = parse_own_words(line, "the end", tale.the_end, max_the_end_columns)
   } else {
     fail line.mistake("expected 'title:', 'variable' or a scene's heading, such as '== market'")
   }
 }
 
+// The name's words may have any spaces between them, as those of `only if` may.
+fn declares(line: Line, name: Str) -> Bool {
+  unicode.words(line.text).join(" ").starts_with("{name}:")
+}
+
 // Reads a line such as `turn to: lọ sí`. `earlier` is from any other line of its kind.
-fn parse_own_words(line: Line, earlier: Phrase?, max_columns: Int) -> Phrase {
-  (name, some(typed)) = line.text.cut(':') else panic("the line has a colon")
+fn parse_own_words(line: Line, name: Str, earlier: Phrase?, max_columns: Int) -> Phrase {
+  (_, some(typed)) = line.text.cut(':') else panic("the line has a colon")
   if earlier is not none {
     fail line.mistake("the story already has words for '{name}'")
   }

@@ -188,6 +188,12 @@ test "a story's own words are read as a title is, in any order with the rest" {
   expect tale.turn_to?.text == "l\u{1ecd} sí" and tale.the_end?.text == `{Ò} \PIN: //`
 }
 
+test "any spaces can come between 'turn' and 'to', or 'the' and 'end'" {
+  gap = each("  ", "\t", "\u{a0}")
+  expect parse("turn{gap}to: lọ\nthe{gap}end: ÒPIN\n== a")
+    == parse("turn to: lọ\nthe end: ÒPIN\n== a")
+}
+
 test "inside a scene, such lines are prose" {
   tale = parse("== a\nturn to: lọ sí\nthe end:")
   expect tale.language() == story.english
