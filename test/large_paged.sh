@@ -11,7 +11,7 @@ check_pages() {
     lines == 1 || !NF { next }
     $1 == "—" { if ($2 != ++here) bad = 1; first[here] = int((page + 1) / 2) }
     { last[here] = int((page + 1) / 2) }
-    /[Tt]urn to [0-9]/ { from[++choices] = here; to[choices] = $NF + 0 }
+    /([Tt]urn to|dis one) [0-9]/ { from[++choices] = here; to[choices] = $NF + 0 }
     END {
       for (at = 1; at <= choices; at++) {
         a = from[at]; b = to[at]
@@ -46,3 +46,10 @@ check_pages ten_endings 200 50010
 # The ending is on thousands of spreads, and everything else is linked to it.
 rooms 1 50000 > long_ending
 check_pages long_ending 10 50001
+
+# The widest words for "turn to" make each way out take two lines.
+printf '%s\n' 'turn to: abeg waka go dis one' 'the end: E don finish' > own_words
+sed 's/^\* Out/* Comot from dis room sharp sharp/' ten_endings >> own_words
+check_pages own_words 40 50010
+test "$(grep -cE '^    sharp \.+ abeg waka go dis one [0-9]+$' book)" = 500000
+test "$(grep -c 'E don finish$' book)" = 10
