@@ -1,7 +1,7 @@
 // The bytes that a book has to be printed as. Each number is worked out here, apart from the
 // code, so that a choice is proved to name the heading of the passage that it leads to. `margin`,
 // `title_text`, `wrapped_paragraph` and `dotted_label` are shared with the code, and are only
-// tested.
+// tested. So is the capital that a story's own words get in a choice without a label.
 part of layout
 
 // Every passage comes once, in order. `passage_text` is proved to give `printed_passage`.
