@@ -806,3 +806,19 @@ test "giving the English words changes nothing" with scenarios {
     expect usual.exit_code == 0 and run_command("story {options}") == usual
   })
 }
+
+test "an instruction below a commented-out choice stops the book" with scenarios {
+  (lines, line) = each(
+    ("* Walk -> b\n// * Swim -> b\n    set wet to yes", 6),
+    (
+      "* Run -> b\n* Walk -> b\n    //-> b\n\n    // cut for now\n    only if wet\n    set wet to no",
+      9,
+    ),
+  )
+
+  source = "variable wet: no, yes\n== a\nA river.\n{lines}\n"
+  with_story(source + "== b\nYou are \{if wet}wet\{else}dry\{end}.\n", () => {
+    expect_refusal_at(line)
+    expect run_command("story").stderr.contains("must be commented out too")
+  })
+}
