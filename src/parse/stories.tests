@@ -1,3 +1,4 @@
+import random
 import /src/model/writer
 import /src/play { Situation, View, Wording }
 
@@ -219,4 +220,66 @@ test "the words can't be empty, too wide or given twice" {
 
   expect complaint("{name}: {name}\ntitle: A\n{name}: {name}\n== a")
     == "3: the story already has words for '{name}'"
+}
+
+const comment_starts: List<Text> = ["// ", "//", "\t//   ", "//\u{a0}", "// \u{200e}"]
+const asides: List<Text> = ["", "// She pays -> s0", "// set wet to yes", "// - * -", "//"]
+
+// `typed` has some choices and instructions commented out, and `meant` has an empty comment in
+// place of each. `orphan` is the line of the first instruction that has lost its own choice.
+data Draft { typed: Text, meant: Text, orphan: Int?, orphan_has_choice_above: Bool }
+
+fn with_lines_commented_out(source: Str, seed: Int) -> Draft {
+  var rng = random.new(seed)
+  var draft = Draft { typed: "", meant: "", orphan: none, orphan_has_choice_above: false }
+  var is_prose = true, has_choice_above = false, is_choice_cut = false
+  for line in source.lines() {
+    is_choice = line.contains("-> s")
+    if line.starts_with("== ") { (is_prose, has_choice_above) = (true, false) }
+    if is_choice { (is_prose, is_choice_cut) = (false, rng.chance(0.3)) }
+    if not is_prose and rng.chance(0.3) {
+      aside = asides[rng.below(asides.size)]
+      draft.typed.add("{aside}\n")
+      draft.meant.add(if aside.is_empty() { "\n" } else { "//\n" })
+    }
+
+    is_cut = if is_choice {
+      is_choice_cut
+    } else {
+      rng.chance(if is_choice_cut { 0.8 } else { 0.2 })
+    }
+
+    if not is_prose and is_cut {
+      draft.typed.add("{comment_starts[rng.below(comment_starts.size)]}{line}\n")
+      draft.meant.add("//\n")
+      continue
+    }
+
+    draft.typed.add("{line}\n")
+    draft.meant.add("{line}\n")
+    if is_choice { has_choice_above = true }
+    if not is_prose and is_choice_cut and draft.orphan is none {
+      (draft.orphan, draft.orphan_has_choice_above) = (draft.typed.count("\n"), has_choice_above)
+    }
+  }
+
+  draft
+}
+
+test "whatever is commented out, an instruction stays with its own choice or is refused" {
+  var accepted = 0, kept_from_another = 0
+  for seed in 0..400 {
+    draft = with_lines_commented_out(writer.random_tale(seed).source(), seed)
+    if draft.orphan is some(line) {
+      refusal = complaint(draft.typed)
+      expect refusal.starts_with("{line}: ")
+      expect refusal.contains("must be commented out too") == draft.orphan_has_choice_above
+      if draft.orphan_has_choice_above { kept_from_another += 1 }
+    } else {
+      expect parse(draft.typed) == parse(draft.meant)
+      accepted += 1
+    }
+  }
+
+  expect accepted > 100 and kept_from_another > 50
 }
