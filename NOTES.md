@@ -21,6 +21,7 @@
 12. A story without a `turn to:` or `the end:` line gets the book and report that it got before
     there were such lines, byte for byte.
 13. Without `--paged`, those lines change no passage's number, and no choice's destination.
+14. No choice ever takes a condition or an effect from under a commented-out choice.
 
 ## Other rules
 - The reader turns to a passage's number, and several passages can share a sheet. Without
@@ -39,6 +40,8 @@
   can't be called `if`, `else`, `end` or `not`, and a value can't be called `not` or `at`.
 - "A few values" is taken to mean 256 at most. Values that are numbers have to be in rising order.
 - A condition or an `{if}` can be nested about 200 deep.
+- An invisible character after its `//` doesn't hide a commented-out choice. The first instruction
+  below one is named, and is told to be commented out even if it has another mistake.
 - A choice's effects happen in order, and each one's `if` sees what the earlier ones did.
 - A story is refused if a reader could be offered none of a scene's choices, a choice without words
   beside another, or one that would raise or lower a variable past its end. The message lists a

@@ -11,7 +11,7 @@ pub fn trim(text: Str) -> Str {
   if trimmed.chars.all(is_invisible) { "" } else { trimmed }
 }
 
-fn is_invisible(c: Char) -> Bool { c.is_space() or unicode.is_default_ignorable(c) }
+pub fn is_invisible(c: Char) -> Bool { c.is_space() or unicode.is_default_ignorable(c) }
 
 // Drops the spare spaces and empty paragraphs that hidden sentences leave behind, so that texts
 // which look alike on paper are equal. A no-break space inside a word stays, to hold it together.

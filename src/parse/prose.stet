@@ -5,7 +5,11 @@ import ./conditions
 import ./tokens { Tokens }
 
 // A line of the story's file, without the spaces at its ends.
-pub data Line { number: Int, text: Text }
+pub data Line {
+  number: Int,
+  text: Text,
+  follows_commented_choice: Bool = false,  // Only comments and blank lines come between them.
+}
 
 pub fn Line.tokens(self) -> Tokens { Tokens(@text, @number) }
 pub fn Line.mistake(self, message: Str) -> Mistake { Mistake { line: @number, message } }

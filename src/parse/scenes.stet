@@ -62,10 +62,12 @@ fn has_bare_arrow(line: Line) -> Bool {
 
 fn begins_like_a_rule(line: Line, names: Names) -> Bool {
   var tokens = line.tokens()
-  has_keyword = ["set", "raise", "lower"].any(verb => tokens.eat_word(verb))
-    or (tokens.eat_word("only") and tokens.eat_word("if"))
+  eat_rule_keyword(edit tokens) and names.variables.any(variable => tokens.eat_word(variable.name))
+}
 
-  has_keyword and names.variables.any(variable => tokens.eat_word(variable.name))
+fn eat_rule_keyword(edit tokens: Tokens) -> Bool {
+  ["set", "raise", "lower"].any(verb => tokens.eat_word(verb))
+    or (tokens.eat_word("only") and tokens.eat_word("if"))
 }
 
 fn is_rule(line: Line, names: Names) -> Bool {
@@ -91,6 +93,11 @@ fn parse_choice(line: Line, names: Names) -> Choice {
 }
 
 fn add_rule(edit choice: Choice, line: Line, names: Names) {
+  var tokens = line.tokens()
+  if line.follows_commented_choice and eat_rule_keyword(edit tokens) {
+    fail line.mistake("this is below a commented-out choice, so it must be commented out too")
+  }
+
   match parse_rule(line, names) {
     :effect(effect) => choice.effects.push(effect)
     :only_if(condition) => {

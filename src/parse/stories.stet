@@ -37,18 +37,29 @@ pub fn parse(file: [u8]) -> Story {
 
 // Leaves out comments.
 fn read_lines(file: [u8]) -> List<Line> {
-  var lines = List<Line>()
+  var lines = List<Line>(), follows_commented_choice = false
   for index, text in split_lines(file) {
-    line = Line { number: index + 1, text: normalized(text) }
-    if line.text.starts_with("//") { continue }
+    line = Line { number: index + 1, text: normalized(text), follows_commented_choice }
+    if line.text.strip_prefix("//") is some(comment) {
+      if is_commented_choice(comment) { follows_commented_choice = true }
+      continue
+    }
+
     if line.text.chars.any(c => unicode.category(c) is :control) {
       fail line.mistake("this line has a control character, which can't be printed")
     }
 
+    if not line.text.is_empty() { follows_commented_choice = false }
     lines.push(line)
   }
 
   lines
+}
+
+// `comment` is what follows the slashes.
+fn is_commented_choice(comment: Str) -> Bool {
+  (_, seen) = unicode.split_prefix_where(comment, spacing.is_invisible)
+  seen.starts_with("*") or seen.starts_with("->")
 }
 
 // Keyboards differ in how they encode a letter such as ẹ, and pasted text can have spaces with no

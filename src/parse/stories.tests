@@ -100,6 +100,11 @@ test "a mistake in a scene" {
     ("-> a\nset x = yes", "4: expected 'to' at '= yes'"),
     ("-> a\nonly if x\nonly if x", "5: 'only if' has to come straight after its choice"),
     ("-> a\nraise x\nonly if x", "5: 'only if' has to come straight after its choice"),
+    (
+      "-> a\nraise x\n// -> a\nonly if y",
+      "6: this is below a commented-out choice, so it must be commented out too",
+    ),
+    ("-> a\n// -> a\nProse.", "5: expected another choice, 'only if', 'set', 'raise' or 'lower'"),
     ("set the pot down, but\nonly if it's hot", "accepted"),
   )
 
