@@ -822,3 +822,34 @@ test "an instruction below a commented-out choice stops the book" with scenarios
     expect run_command("story").stderr.contains("must be commented out too")
   })
 }
+
+test "a comma in an amount stops the book" with scenarios {
+  scenes = "== a\nMorning.\n* Work -> b\n    raise naira\n== b\nYou have ₦\{naira}.\n"
+  with_story("title: Wages\nvariable naira: 0, 1,500\n{scenes}", () => expect_refusal_at(2))
+}
+
+test "other commas, and other comments below a choice, don't" with scenarios {
+  source = """
+    variable wet: no, yes
+    variable coins: 0,1,2
+    variable naira: 0,1500
+    == a
+    A river.
+    * Swim -> b
+        // she finds money -> rich
+        set wet to yes
+        raise coins
+        raise naira
+    // * Walk -> b
+    //     set wet to no
+    == b
+    You are \{if wet}wet\{else}dry\{end}, with \{coins} coin and ₦\{naira}.
+    """
+
+  expect_book(
+    source,
+    "--no-wrap",
+    "— 1 —\n\nA river.\n\nSwim\tturn to 2\n\n\n"
+      + "— 2 —\n\nYou are wet, with 1 coin and ₦1500.\n\nTHE END\n\n\n",
+  )
+}
