@@ -30,3 +30,45 @@ test "a mistake says what was wrong" {
   expect complaint("x: 2, 1, 0") == "list numbers from the lowest to the highest"
   expect complaint("x: {numbers(257)}") == "there can be 256 values at most"
 }
+
+const split_amount =
+  "a comma would split this amount in two. Write 1500 for 1,500, or put a space after the comma"
+
+test "an amount that's written with commas is never read as several values" (amount: u32) {
+  (before, after) =
+    each(("", ""), ("-", ""), ("0, ", ""), ("0,", ", lots"), ("N", "k (starts at 0)"))
+  typed = Int(amount).with_commas()
+  if amount >= 1000 {
+    expect complaint("naira: {before}{typed}{after}") == split_amount
+  } else {
+    expect declare("naira: broke, {typed}, rich").values == ["broke", typed, "rich"]
+  }
+}
+
+test "a comma is refused just where it could be part of an amount" {
+  (first, ends_in_digit) =
+    each(("0", true), ("-1", true), ("ọ1", true), ("1k", false), ("ọ", false))
+  gap = each(",", ", ", " ,", ",\u{a0}")
+  (second, has_three_digits) = each(
+    ("5", false),
+    ("50", false),
+    ("500", true),
+    ("500ọ", true),
+    ("5000", false),
+    ("50k0", false),
+    ("k500", false),
+  )
+
+  list = "none, {first}{gap}{second}, all"
+  if ends_in_digit and gap == "," and has_three_digits {
+    expect complaint("x: {list}") == split_amount
+  } else {
+    expect declare("x: {list}").values == ["none", first, second, "all"]
+  }
+}
+
+test "that comes before any other complaint about the list" {
+  list = each("0,100,200", "0, 2,000", "1,500, 2,500", "at, 1,500", "₦1,500", "{numbers(257)},999")
+  expect complaint("x: {list}") == split_amount
+  expect complaint("x: 0, 1500 (starts at 1,500)") == "'x' can't be '1', only 0, 1500"
+}
