@@ -77,9 +77,7 @@ fn is_rule(line: Line, names: Names) -> Bool {
 
 fn is_declaration(line: Line) -> Bool {
   var tokens = line.tokens()
-  if not tokens.eat_word("variable") { return false }
-  _ = variables.parse(edit tokens, []) catch Mistake(_) { return false }
-  true
+  tokens.eat_word("variable") and variables.is_declaration(tokens)
 }
 
 fn parse_choice(line: Line, names: Names) -> Choice {

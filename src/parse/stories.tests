@@ -96,6 +96,7 @@ test "a mistake in a scene" {
         + " To print it, begin the line with a backslash",
     ),
     ("variable y: no, yes", "3: this belongs above the first scene"),
+    ("variable naira: 0, 1,500", "3: this belongs above the first scene"),
     ("-> a\nMore prose.", "4: expected another choice, 'only if', 'set', 'raise' or 'lower'"),
     ("-> a\nset x = yes", "4: expected 'to' at '= yes'"),
     ("-> a\nonly if x\nonly if x", "5: 'only if' has to come straight after its choice"),

@@ -16,6 +16,8 @@ fn is_in_name(c: Char) -> Bool {
     or unicode.category(c) is :nonspacing_mark | :spacing_mark
 }
 
+pub fn Tokens.rest(self) -> Str { @scanner.rest }
+
 pub fn Tokens.mistake(self, message: Str) -> Mistake { Mistake { line: @line, message } }
 
 pub fn Tokens.expected(self, wanted: Str) -> Mistake {

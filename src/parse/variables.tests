@@ -1,5 +1,3 @@
-import /src/story { Mistake }
-
 fn declare(text: Str) -> Variable {
   var tokens = Tokens(text, 1)
   parse(edit tokens, [Variable { name: "letter", values: ["no", "yes"] }])
