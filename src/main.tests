@@ -853,3 +853,24 @@ test "other commas, and other comments below a choice, don't" with scenarios {
       + "— 2 —\n\nYou are wet, with 1 coin and ₦1500.\n\nTHE END\n\n\n",
   )
 }
+
+test "an invisible mark doesn't hide a typed passage number" with scenarios {
+  typed = each("\u{200e}— 1 —", "— 1 —\u{200e}", "—\u{ad} 1 —")
+  with_story("== a\nOne.\n* Go -> b\n== b\nTwo.\n\n{typed}\n\nThree.\n", () => {
+    expect_refusal_at(4)
+    write_file("story", "the end: {typed}\n== a\nOne.\n")
+    expect_refusal_at(1)
+  })
+}
+
+test "nor a comment, though prose keeps its marks" with scenarios {
+  expect_book(
+    "== a\n\u{200e}One.\n\u{200e}// fix this\n* Go -> b\n== b\nTwo.\n",
+    "--no-wrap",
+    "— 1 —\n\n\u{200e}One.\n\nGo\tturn to 2\n\n\n— 2 —\n\nTwo.\n\nTHE END\n\n\n",
+  )
+}
+
+test "nor an instruction that's out of place" with scenarios {
+  with_story(on_the_road("You wade in.\n\u{200e}set wet to yes"), () => expect_refusal_at(7))
+}
