@@ -2,6 +2,7 @@
 import server/scenarios { CommandResult, check_all_or_nothing, read_file, run_command, write_file }
 import ./model/accounts
 import ./model/browser
+import ./model/marks
 import ./model/memory
 import ./model/numbers
 import ./model/printer
@@ -873,4 +874,22 @@ test "nor a comment, though prose keeps its marks" with scenarios {
 
 test "nor an instruction that's out of place" with scenarios {
   with_story(on_the_road("You wade in.\n\u{200e}set wet to yes"), () => expect_refusal_at(7))
+}
+
+test "with a mark before every line, a story reads the same but for the marks" with scenarios {
+  set_time_limit(120s)
+  samples = marks.samples()
+  var with_marks_kept = 0
+  with_story(
+    "",
+    () => for index, tale in writer.sound_tales(200) {
+      mark = "{samples[index % samples.size]}"
+      write_file("story", marks.before_each_line(tale.source(), mark))
+      printed = printed_book("--no-wrap", is_saved: false)
+      _ = reader.read_edition(printed.replace(mark, ""), tale, is_wrapped: false).read_beside(tale)
+      if printed.contains("{mark}Rain") { with_marks_kept += 1 }
+    },
+  )
+
+  expect with_marks_kept > 100
 }

@@ -1,4 +1,5 @@
 import ./compile
+import ./model/marks
 import ./parse/stories
 
 fn complaint(source: Str) -> Text {
@@ -84,4 +85,26 @@ test "unless no reader is shown them" {
 
 test "the book's own numbers can follow any words" {
   expect complaint("turn to: turn to page\nthe end: End of part 1\n== a\n-> b\n== b") == "accepted"
+}
+
+test "no invisible character changes whether a number is refused, wherever in it that's put" {
+  (template, typed, is_refused) = each(
+    ("== a\nOne.\n\nTYPED\n\nTwo.", "— 12 —", true),
+    ("== a\nTYPED", "—\u{a0}2—", true),
+    ("== a\n\{if not x}TYPED\{end}", "— 2 —", true),
+    ("the end: TYPED\n== a", "— 1 —", true),
+    ("== a\nTYPED", "Turn to page 12", true),
+    ("== a\n* TYPED -> a", "Turn to 2", true),
+    ("title: TYPED\nturn to: lọ sí\n== a", "Lọ sí 2", true),
+    ("== a\nTYPED", "— 1 2 —", false),
+    ("== a\nTYPED", "Return to 2", false),
+  )
+
+  plain = complaint(template.replace("TYPED", typed))
+  expect (plain != "accepted") == is_refused
+  for mark in marks.samples() {
+    for at in unicode.char_indices(typed).map(((offset, _)) => offset) + [typed.size] {
+      expect complaint(template.replace("TYPED", "{typed[..at]}{mark}{typed[at..]}")) == plain
+    }
+  }
 }

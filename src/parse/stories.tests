@@ -1,4 +1,5 @@
 import random
+import /src/model/marks
 import /src/model/writer
 import /src/play { Situation, View, Wording }
 
@@ -288,4 +289,47 @@ test "whatever is commented out, an instruction stays with its own choice or is 
   }
 
   expect accepted > 100 and kept_from_another > 50
+}
+
+const other_lines: List<Text> = [
+  "",
+  "Once",
+  "title: Turn to 12",
+  "turn to: lọ",
+  "the end:",
+  "variable y: no, yes",
+  "variable y: 0, 1,500",
+  "== s0",
+  "== attic",
+  "// fix this",
+  "// * Go -> s0",
+  "* Go -> s0",
+  "* * *",
+  "-> s0",
+  "only if NAME is VALUE",
+  "set NAME to VALUE",
+]
+
+test "invisible characters before a line don't change whether it's refused, or how" {
+  set_time_limit(120s)
+  samples = marks.samples()
+  var rng = random.new(1), refused = 0, accepted = 0
+  for seed in 0..60 {
+    model = writer.random_tale(seed)
+    variable = model.variables[0]
+    source = model.source()
+    lines = source.lines()
+    for pattern in other_lines + near_instructions + plain_prose {
+      line = pattern.replace("NAME", variable.name).replace("VALUE", variable.values[0])
+      at = rng.below(lines.size)
+      plain = "{lines[..at].join("\n")}\n{line.replace("^", "")}\n{lines[at..].join("\n")}"
+      mark = samples[rng.below(samples.size)]
+      prefix = ["M", "MM", " M\t", "M\u{a0}M"][rng.below(4)].replace("M", "{mark}")
+      verdict = complaint(plain)
+      expect complaint(marks.before_each_line(plain, prefix)) == verdict
+      if verdict == "accepted" { accepted += 1 } else { refused += 1 }
+    }
+  }
+
+  expect refused > 500 and accepted > 300
 }
