@@ -22,6 +22,7 @@
     there were such lines, byte for byte.
 13. Without `--paged`, those lines change no passage's number, and no choice's destination.
 14. No choice ever takes a condition or an effect from under a commented-out choice.
+15. No invisible character gets a typed passage number into a book.
 
 ## Other rules
 - The reader turns to a passage's number, and several passages can share a sheet. Without
@@ -36,6 +37,7 @@
 - A space with no width is always dropped. A no-break space, or any other kind, is only kept inside a
   word, as in "₦ 500". Any other invisible character, such as a joiner or a direction mark, is kept
   unless its word has nothing to see. What's kept can keep two passages apart.
+- The invisible characters are the spaces, and those that Unicode calls default ignorable.
 - A name is made of letters in any alphabet, digits, `_` and `-`, and its case matters. A variable
   can't be called `if`, `else`, `end` or `not`, and a value can't be called `not` or `at`.
 - "A few values" is taken to mean 256 at most. Values that are numbers have to be in rising order.
@@ -52,8 +54,8 @@
   never on offer (both are left out), and a situation with no way to an ending.
 - A typed number is refused at the line of its scene's heading, its choice, the title, `turn to:` or
   `the end:`. Of several, the first in the file is named, except that an English one in the title
-  always comes first. Capitals and invisible characters don't hide a "turn to 12" or a "lọ sí 12",
-  but other accents make other words, so "lo si 12" is printed.
+  always comes first. Capitals don't hide a "turn to 12" or a "lọ sí 12", but other accents make
+  other words, so "lo si 12" is printed.
 - A story's own words are measured once their spare spaces are dropped, so words that are nothing but
   an accent count as empty. They have to fit even with `--no-wrap`, or if they're never printed.
 - If the words for "turn to" begin with a character that has no capital, such as an apostrophe, a

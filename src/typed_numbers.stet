@@ -2,6 +2,7 @@
 import unicode
 import ./book { Book }
 import ./explore { Exploration }
+import ./spacing
 import ./story { Mistake, Phrase, Story }
 
 const own_number =
@@ -89,8 +90,9 @@ fn misleading_texts(finished: Book, own_words: Phrase?) -> Map<Text, Text> {
 
 fn has_heading(text: Str) -> Bool {
   text.split('\n').any(paragraph => {
-    inside = paragraph.strip_prefix("—")?.strip_suffix("—") else return false
-    unicode.trim(inside).to_int() is not none
+    trimmed = unicode.trim_where(paragraph, spacing.is_invisible)
+    inside = trimmed.strip_prefix("—")?.strip_suffix("—") else return false
+    as_seen(inside).to_int() is not none
   })
 }
 

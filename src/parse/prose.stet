@@ -4,10 +4,12 @@ import /src/story { Branch, Condition, Mistake, Piece, Variable, always_true }
 import ./conditions
 import ./tokens { Tokens }
 
-// A line of the story's file, without the spaces at its ends.
+// A line of the story's file, without the spaces at its ends. Any invisible characters at its start
+// are kept apart, so that they can't hide what kind of line it is. Only prose prints them.
 pub data Line {
   number: Int,
   text: Text,
+  invisible_start: Text = "",
   follows_commented_choice: Bool = false,  // Only comments and blank lines come between them.
 }
 
@@ -22,7 +24,8 @@ type Mark { line: Int, markup: Markup }
 pub fn parse(lines: [Line], variables: [Variable]) -> List<Piece> {
   var marks = Deque<Mark>()
   for line in lines {
-    var scanner = scan.new(line.text)
+    typed = line.invisible_start + line.text
+    var scanner = scan.new(typed)
     while not scanner.is_at_end() {
       markup = next_markup(edit scanner, line.number, variables)
       marks.push_back(Mark { line: line.number, markup })

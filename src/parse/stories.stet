@@ -38,8 +38,10 @@ pub fn parse(file: [u8]) -> Story {
 // Leaves out comments.
 fn read_lines(file: [u8]) -> List<Line> {
   var lines = List<Line>(), follows_commented_choice = false
-  for index, text in split_lines(file) {
-    line = Line { number: index + 1, text: normalized(text), follows_commented_choice }
+  for index, typed in split_lines(file) {
+    whole = normalized(typed)
+    (invisible_start, text) = unicode.split_prefix_where(whole, spacing.is_invisible)
+    line = Line { number: index + 1, text, invisible_start, follows_commented_choice }
     if line.text.strip_prefix("//") is some(comment) {
       if is_commented_choice(comment) { follows_commented_choice = true }
       continue
