@@ -144,7 +144,8 @@ fn forgetting(take values: List<Value>, variable: Size) -> List<Value> {
 }
 
 // A variable that can't be consulted again is left out, or it could be charged for one that moves
-// with it.
+// with it. So is one that always has the same value in the scene. A long story has hundreds that it
+// hasn't got to yet, and finding each needless would take a pass over all of the scene's copies.
 fn copies_by_scene(tale: Story, situations: [Situation], passage_of: [Size]) -> List<Copies> {
   var scenes = List.filled(tale.scenes.size, Copies { deciding: [], passages: Map() })
   for variable, by_scene in needs.where_consulted(tale) {
@@ -153,12 +154,23 @@ fn copies_by_scene(tale: Story, situations: [Situation], passage_of: [Size]) -> 
     }
   }
 
-  for position, situation in situations {
-    edit copies = scenes[situation.scene]
-    var values = List.filled(tale.variables.size, Value(0))
-    for variable in copies.deciding { values[variable] = situation.values[variable] }
-    copies.passages.put(values, passage_of[position])
+  var visits = List.filled(tale.scenes.size, List<Size>())
+  for position, situation in situations { visits[situation.scene].push(position) }
+  for scene, edit copies in scenes {
+    copies.deciding.retain(variable => varies(variable, situations, visits[scene]))
+    for position in visits[scene] {
+      var values = List.filled(tale.variables.size, Value(0))
+      for variable in copies.deciding { values[variable] = situations[position].values[variable] }
+      copies.passages.put(values, passage_of[position])
+    }
   }
 
   scenes
+}
+
+// Whether it has more than one value among the situations at these positions.
+fn varies(variable: Size, situations: [Situation], positions: [Size]) -> Bool {
+  first = positions.first() else return false
+  value = situations[first].values[variable]
+  positions.any(position => situations[position].values[variable] != value)
 }
