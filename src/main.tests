@@ -893,3 +893,11 @@ test "with a mark before every line, a story reads the same but for the marks" w
 
   expect with_marks_kept > 100
 }
+
+test "a line that's unknown above the first scene is told of the story's own words" with scenarios {
+  with_story("title: Odò\nTHE END: ÒPIN\n== a\nOne.\n", () => {
+    expect_refusal_at(2)
+    hint = run_command("story").stderr
+    expect hint.contains("'turn to:'") and hint.contains("'the end:'")
+  })
+}
