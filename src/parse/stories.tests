@@ -333,3 +333,15 @@ test "invisible characters before a line don't change whether it's refused, or h
 
   expect refused > 500 and accepted > 300
 }
+
+// The random stories use the whole format, so a new kind of line will turn up here.
+test "the hint above the first scene names every kind of line that can stand there" {
+  hint = complaint("Once")
+  for seed in 0..40 {
+    source = writer.random_tale(seed).source()
+    for line in source.cut_text("== s0").0.lines() {
+      opening: Text = if line.starts_with("variable ") { "variable" } else { "{line.cut(':').0}:" }
+      expect hint.contains("'{opening}'")
+    }
+  }
+}
