@@ -110,7 +110,9 @@ fn add_declaration(edit tale: Story, line: Line) {
   } else if declares(line, "the end") {
     tale.the_end = parse_own_words(line, "the end", tale.the_end, max_the_end_columns)
   } else {
-    fail line.mistake("expected 'title:', 'variable' or a scene's heading, such as '== market'")
+    fail line.mistake(
+      "expected 'title:', 'turn to:', 'the end:', 'variable' or a scene's heading, such as '== market'"
+    )
   }
 }
 

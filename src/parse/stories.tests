@@ -76,7 +76,8 @@ test "a mistake in the file as a whole" {
   expect complaint(['\n', 0xff]) == "2: this line isn't UTF-8"
   expect complaint("== a\n\u{1b}[2J")
     == "2: this line has a control character, which can't be printed"
-  expect complaint("Once").starts_with("1: expected 'title:', 'variable' or a scene's heading")
+  expect complaint("Once")
+    .starts_with("1: expected 'title:', 'turn to:', 'the end:', 'variable' or a scene's heading")
   expect complaint("title: A\ntitle: B") == "2: the story already has a title"
   expect complaint("== a\n== a") == "2: there's already a scene called 'a'"
   expect complaint("== the market") == "1: expected nothing more at 'market'"
