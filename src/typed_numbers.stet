@@ -92,7 +92,10 @@ fn has_heading(text: Str) -> Bool {
   text.split('\n').any(paragraph => {
     trimmed = unicode.trim_where(paragraph, spacing.is_invisible)
     inside = trimmed.strip_prefix("—")?.strip_suffix("—") else return false
-    as_seen(inside).to_int() is not none
+
+    // Speech is often set between dashes too, and `as_seen` is slow.
+    number = unicode.trim_where(inside, spacing.is_invisible)
+    number.bytes.last()?.is_digit() == true and as_seen(number).to_int() is not none
   })
 }
 
