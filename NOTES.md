@@ -1,9 +1,7 @@
 # Notes
 
 ## Open questions
-- Should a typed "lọ sí 12" be refused in a story that has `turn to: lọ sí`? The ticket doesn't say.
-  For now it is, since a reader couldn't tell it from a real choice (rules 3 and 7). The price is
-  that everyday words, as in `turn to: go to`, also rule out "go to 12 Broad Street".
+None.
 
 ## Rules that must always hold
 1. Whatever choices I make, the book reads just as the original story does, in which nothing is ever
