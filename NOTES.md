@@ -17,7 +17,9 @@ None.
 10. Paging loses and repeats nothing, so rules 1 to 7 hold for a paged book too.
 11. No page has more lines than `--lines` allows.
 12. A story without a `turn to:` or `the end:` line gets the book and report that it got before
-    there were such lines, byte for byte.
+    there were such lines, byte for byte, and no more slowly. The exceptions are an instruction below
+    a commented-out choice, a comma in an amount, and invisible characters that hid a line's kind or
+    a typed number.
 13. Without `--paged`, those lines change no passage's number, and no choice's destination.
 14. No choice ever takes a condition or an effect from under a commented-out choice.
 15. No invisible character gets a typed passage number into a book.
