@@ -1,28 +1,22 @@
 # Notes
 
-## Open questions
-None.
-
 ## Rules that must always hold
 1. Whatever choices I make, the book reads just as the original story does, in which nothing is ever
    forgotten.
-2. Two passages become one only if their text and all that can follow them agree.
+2. Two passages become one exactly when their text and all that can follow them agree, so we never
+   pay to print two that read alike from there on.
 3. Every number that I'm told to turn to is a passage in the book.
 4. I can reach every passage, starting from passage 1.
-5. We never pay to print two passages that read alike from there on.
-6. A story with more situations than the limit is refused. We never get part of a book.
-7. No book has a typed "turn to 12" in it, in English or in the story's own words for "turn to".
-8. A variable that the story is done with never counts against the limit.
-9. In a paged book, no choice leads to another passage that's on a spread with its own.
-10. Paging loses and repeats nothing, so rules 1 to 7 hold for a paged book too.
+5. A story with more situations than the limit is refused, and we never get part of a book. A variable
+   that the story is done with never counts against the limit.
+6. No book has a typed passage number in it, such as "— 12 —", or "turn to 12" in English or in the
+   story's own words. No invisible character gets one in.
+7. No choice ever takes a condition or an effect from under a commented-out choice.
+8. Without `--paged`, a story's `turn to:` and `the end:` lines change no passage's number, and no
+   choice's destination.
+9. Paging loses and repeats nothing, so rules 1 to 7 hold for a paged book too.
+10. In a paged book, no choice leads to another passage that's on a spread with its own.
 11. No page has more lines than `--lines` allows.
-12. A story without a `turn to:` or `the end:` line gets the book and report that it got before
-    there were such lines, byte for byte, and no more slowly. The exceptions are an instruction below
-    a commented-out choice, a comma in an amount, and invisible characters that hid a line's kind or
-    a typed number.
-13. Without `--paged`, those lines change no passage's number, and no choice's destination.
-14. No choice ever takes a condition or an effect from under a commented-out choice.
-15. No invisible character gets a typed passage number into a book.
 
 ## Other rules
 - The reader turns to a passage's number, and several passages can share a sheet. Without
