@@ -1,9 +1,9 @@
-import ./play { Wording }
+import ./helpers { passage_of }
 import ./story { english }
 
 // Each block's lines without their margins or dots, and its gap.
 fn cut_up(text: Str, labels: List<Text>) -> List<(Text, Int)> {
-  passage = Passage { wording: Frozen.of(Wording { text, labels }), targets: labels.map(_ => 0) }
+  passage = passage_of(text, labels.map(_ => 0), labels)
   cut(passage, 6, english).map(block => {
     expect block.position == 6 and block.height() == block.text.lines().size
     (block.text.lines().map(line => line.cut_text(" ..").0.trim()).join("|"), block.gap)

@@ -1,14 +1,10 @@
-import ./play { Wording }
-
-fn passage_of(text: Str, labels: List<Text>, targets: List<Size>) -> Passage {
-  Passage { wording: Frozen.of(Wording { text, labels }), targets }
-}
+import ./helpers { passage_of }
 
 test "text is wrapped, and accents take no room" {
   passage = passage_of(
     "Bọ́lá waits for you under the almond tree with her arms folded, as she said.\nIt rains.",
-    ["Greet Bọ́lá", "Walk past her as if you had never seen her in your life"],
     [11, 0],
+    ["Greet Bọ́lá", "Walk past her as if you had never seen her in your life"],
   )
 
   expect passage_text(passage, 4, :wrapped, english).lines() == [
@@ -41,11 +37,11 @@ test "a long title is wrapped, and each of its rows is centered" {
 
 test "unwrapped text has a line for each paragraph and choice" {
   long = "word ".repeat(40) + "end"
-  expect passage_text(passage_of(long, [long], [1]), 0, :unwrapped, english)
+  expect passage_text(passage_of(long, [1], [long]), 0, :unwrapped, english)
     == "— 1 —\n\n{long}\n\n{long}\tturn to 2\n\n\n"
-  expect passage_text(passage_of("", [""], [1]), 0, :unwrapped, english)
+  expect passage_text(passage_of("", [1], [""]), 0, :unwrapped, english)
     == "— 1 —\n\nTurn to 2.\n\n\n"
-  expect passage_text(passage_of("Home.", [], []), 1, :unwrapped, english)
+  expect passage_text(passage_of("Home."), 1, :unwrapped, english)
     == "— 2 —\n\nHome.\n\nTHE END\n\n\n"
 }
 
@@ -57,8 +53,7 @@ test "choices and endings are in the given language, whose accents take no room"
   expect choice_text("Dúró", 12, :wrapped, yoruba) == "  * Dúró {".".repeat(44)} ẹ̀ lọ sí 12"
   expect choice_text("Dúró", 12, :unwrapped, yoruba) == "Dúró\tẹ̀ lọ sí 12"
   expect choice_text("", 12, each(Style.all), yoruba) == "Ẹ̀ lọ sí 12."
-  expect passage_text(passage_of("", [], []), 0, :wrapped, yoruba).lines()[2]
-    == " ".repeat(28) + "Ọ̀RỌ̀ PARÍ"
+  expect passage_text(passage_of(""), 0, :wrapped, yoruba).lines()[2] == " ".repeat(28) + "Ọ̀RỌ̀ PARÍ"
 }
 
 test "a label gives up a column for each that the words have beyond seven, and never gains one" {

@@ -1,13 +1,9 @@
-import ./play { Wording }
+import ./helpers { passage_of }
 import ./story { english }
 
-// It takes five lines with one choice or none, and one more for each other choice.
-fn leading_to(targets: List<Size>) -> Passage {
-  Passage { wording: Frozen.of(Wording { text: "A", labels: targets.map(_ => "Go") }), targets }
-}
-
+// Each passage takes five lines with one choice or none, and one more for each other choice.
 fn order_of(targets: [List<Size>], length: pages.Length) -> List<Size> {
-  page_order(targets.map(each_one => leading_to(each_one)), length, english)
+  page_order(targets.map(each_one => passage_of("A", each_one)), length, english)
 }
 
 test "linked passages wait, and keep their order" {

@@ -1,9 +1,5 @@
-import ./play { Wording }
+import ./helpers { passage_of }
 import ./story { english }
-
-fn passage_of(text: Str, targets: List<Size> = []) -> Passage {
-  Passage { wording: Frozen.of(Wording { text, labels: targets.map(_ => "Go") }), targets }
-}
 
 // Each page's lines, without their margins or dots.
 fn set_out(passages: [Passage], length: Length) -> List<Text> {

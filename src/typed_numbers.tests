@@ -1,19 +1,22 @@
 import ./compile
+import ./helpers { complaint }
 import ./model/marks
 import ./parse/stories
 
-fn complaint(source: Str) -> Text {
+fn check_story(source: Str) {
   tale = stories.parse("variable x: no, yes\n{source}")
   made = compile.compile(tale, 100, 1)
-  check(tale, made.explored, made.book) catch Mistake(e) { return "{e.line}: {e.message}" }
-  "accepted"
+  check(tale, made.explored, made.book)
 }
 
 test "a number that the writer typed is refused, in a text or a label" {
   choice = "* Go (turn to 3) -> b\n== b"
-  expect complaint("== a\nOr not.\{if not x}Turn to\n12.\{end}\n{choice}") == "2: {own_number}"
-  expect complaint("== a\nOr not.\{if x}Turn to\n12.\{end}\n{choice}") == "5: {own_number}"
-  expect complaint("== a\nYou turn to her, and then return to 12 Broad Street.") == "accepted"
+  expect complaint(check_story, "== a\nOr not.\{if not x}Turn to\n12.\{end}\n{choice}")
+    == "2: {own_number}"
+  expect complaint(check_story, "== a\nOr not.\{if x}Turn to\n12.\{end}\n{choice}")
+    == "5: {own_number}"
+  expect complaint(check_story, "== a\nYou turn to her, and then return to 12 Broad Street.")
+    == "accepted"
 }
 
 test "so is one that's put together as the story is played, or worded another way" {
@@ -28,18 +31,20 @@ test "so is one that's put together as the story is played, or worded another wa
   )
 
   later = "* Hide -> b\nonly if x\n* Go -> b\n* {words} -> b\n== b"
-  expect complaint("variable n: 7, 8\n== a\n{words}\n{later}") == "3: {own_number}"
-  expect complaint("variable n: 7, 8\n== a\nRain.\n{later}") == "8: {own_number}"
+  expect complaint(check_story, "variable n: 7, 8\n== a\n{words}\n{later}") == "3: {own_number}"
+  expect complaint(check_story, "variable n: 7, 8\n== a\nRain.\n{later}") == "8: {own_number}"
 }
 
 test "so is a paragraph that could be taken for a passage's heading" {
-  expect complaint("== a\nPart one ends.\n\n— 2 —\n\nPart two begins.") == "2: {own_heading}"
-  expect complaint("== a\n—\u{a0}2\u{a0}—") == "2: {own_heading}"
-  expect complaint("== a\nShe counts — 2 — and stops.\n\n— So —") == "accepted"
+  expect complaint(check_story, "== a\nPart one ends.\n\n— 2 —\n\nPart two begins.")
+    == "2: {own_heading}"
+  expect complaint(check_story, "== a\n—\u{a0}2\u{a0}—") == "2: {own_heading}"
+  expect complaint(check_story, "== a\nShe counts — 2 — and stops.\n\n— So —") == "accepted"
 }
 
 test "of several, it's the first in the file that's named, and not the first that's read" {
-  expect complaint("== a\n-> c\n== b\nTurn to 4.\n== c\nTurn to 5.\n-> b") == "4: {own_number}"
+  expect complaint(check_story, "== a\n-> c\n== b\nTurn to 4.\n== c\nTurn to 5.\n-> b")
+    == "4: {own_number}"
 }
 
 test "a number is refused after the story's own words too, and still after the English ones" {
@@ -52,17 +57,19 @@ test "a number is refused after the story's own words too, and still after the E
     "Turn to 12.",
   )
 
-  expect complaint("turn to: lọ sí\n== a\n{words}") == "3: {own_number}"
-  expect complaint("turn to: Lọ\u{a0}Sí\n== a\n* {words} -> a") == "4: {own_number}"
+  expect complaint(check_story, "turn to: lọ sí\n== a\n{words}") == "3: {own_number}"
+  expect complaint(check_story, "turn to: Lọ\u{a0}Sí\n== a\n* {words} -> a") == "4: {own_number}"
 }
 
 test "even if those words overlap themselves" {
-  expect complaint("turn to: waka waka\n== a\nKwaka waka waka 12.") == "3: {own_number}"
+  expect complaint(check_story, "turn to: waka waka\n== a\nKwaka waka waka 12.")
+    == "3: {own_number}"
 }
 
 test "but not after other words, or in a story that doesn't give them" {
-  expect complaint("turn to: lọ\n== a\nLọ sí 12. Ọpọlọ 2, ọ̀pọ̀lọ 3. Lo 4. Lọ̀ 5. Lọ.") == "accepted"
-  expect complaint("the end: lọ sí\n== a\nLọ sí 12.") == "accepted"
+  expect complaint(check_story, "turn to: lọ\n== a\nLọ sí 12. Ọpọlọ 2, ọ̀pọ̀lọ 3. Lo 4. Lọ̀ 5. Lọ.")
+    == "accepted"
+  expect complaint(check_story, "the end: lọ sí\n== a\nLọ sí 12.") == "accepted"
 }
 
 test "the title and the words themselves can't have one, whichever line comes first" {
@@ -74,17 +81,19 @@ test "the title and the words themselves can't have one, whichever line comes fi
     ("turn to: turn to 5 or", 2),
   )
 
-  expect complaint("{lines}\n== a\n-> b\n== b\nTurn to 3.") == "{line}: {number_in_phrase}"
-  expect complaint("the end: — 2 —\n== a") == "2: {own_heading}"
+  expect complaint(check_story, "{lines}\n== a\n-> b\n== b\nTurn to 3.")
+    == "{line}: {number_in_phrase}"
+  expect complaint(check_story, "the end: — 2 —\n== a") == "2: {own_heading}"
 }
 
 test "unless no reader is shown them" {
-  expect complaint("the end: Now turn to 1\n== a\n-> a\n== attic") == "accepted"
-  expect complaint("turn to: turn to 5 or\n== a\n== attic\n-> a") == "accepted"
+  expect complaint(check_story, "the end: Now turn to 1\n== a\n-> a\n== attic") == "accepted"
+  expect complaint(check_story, "turn to: turn to 5 or\n== a\n== attic\n-> a") == "accepted"
 }
 
 test "the book's own numbers can follow any words" {
-  expect complaint("turn to: turn to page\nthe end: End of part 1\n== a\n-> b\n== b") == "accepted"
+  expect complaint(check_story, "turn to: turn to page\nthe end: End of part 1\n== a\n-> b\n== b")
+    == "accepted"
 }
 
 test "no invisible character changes whether a number is refused, wherever in it that's put" {
@@ -100,11 +109,12 @@ test "no invisible character changes whether a number is refused, wherever in it
     ("== a\nTYPED", "Return to 2", false),
   )
 
-  plain = complaint(template.replace("TYPED", typed))
+  plain = complaint(check_story, template.replace("TYPED", typed))
   expect (plain != "accepted") == is_refused
   for mark in marks.samples() {
     for at in unicode.char_indices(typed).map(((offset, _)) => offset) + [typed.size] {
-      expect complaint(template.replace("TYPED", "{typed[..at]}{mark}{typed[at..]}")) == plain
+      expect complaint(check_story, template.replace("TYPED", "{typed[..at]}{mark}{typed[at..]}"))
+        == plain
     }
   }
 }

@@ -1,4 +1,4 @@
-import /src/story { Mistake }
+import /src/helpers { complaint }
 
 const declared: List<Variable> = [
   Variable { name: "trust", values: ["low", "fair", "high"] },
@@ -9,11 +9,6 @@ const declared: List<Variable> = [
 fn read_condition(text: Str) -> Condition {
   var tokens = Tokens(text, 7)
   parse(edit tokens, declared)
-}
-
-fn complaint(text: Str) -> Text {
-  _ = read_condition(text) catch Mistake(mistake) { return mistake.message }
-  "accepted"
 }
 
 test "each kind of condition means what it says" {
@@ -35,12 +30,14 @@ test "each kind of condition means what it says" {
 }
 
 test "a mistake says what was wrong" {
-  expect complaint("") == "expected a variable"
-  expect complaint("turst is low") == "there's no variable called 'turst'"
-  expect complaint("trust is none") == "'trust' can't be 'none', only low, fair, high"
-  expect complaint("trust > low") == "expected 'is' after 'trust' at '> low'"
-  expect complaint("trust is at best low") == "expected 'least' or 'most' at 'best low'"
-  expect complaint("(note") == "expected ')'"
-  expect complaint("note note") == "expected nothing more at 'note'"
-  expect complaint("(".repeat(100_000)) == "this condition is nested too deeply"
+  expect complaint(read_condition, "") == "7: expected a variable"
+  expect complaint(read_condition, "turst is low") == "7: there's no variable called 'turst'"
+  expect complaint(read_condition, "trust is none")
+    == "7: 'trust' can't be 'none', only low, fair, high"
+  expect complaint(read_condition, "trust > low") == "7: expected 'is' after 'trust' at '> low'"
+  expect complaint(read_condition, "trust is at best low")
+    == "7: expected 'least' or 'most' at 'best low'"
+  expect complaint(read_condition, "(note") == "7: expected ')'"
+  expect complaint(read_condition, "note note") == "7: expected nothing more at 'note'"
+  expect complaint(read_condition, "(".repeat(100_000)) == "7: this condition is nested too deeply"
 }

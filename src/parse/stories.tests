@@ -1,4 +1,5 @@
 import random
+import /src/helpers { complaint }
 import /src/model/marks
 import /src/model/writer
 import /src/play { Situation, View, Wording }
@@ -26,11 +27,6 @@ const sample = """
 
   == home
   """
-
-fn complaint(file: [u8]) -> Text {
-  _ = parse(file) catch Mistake(e) { return "{e.line}: {e.message}" }
-  "accepted"
-}
 
 test "reads a story that has every kind of line" {
   tale = parse(sample)
@@ -72,15 +68,15 @@ test "a story is the same however its lines end, even if they don't all end alik
 }
 
 test "a mistake in the file as a whole" {
-  expect complaint("") == "1: the story has no scenes"
-  expect complaint(['\n', 0xff]) == "2: this line isn't UTF-8"
-  expect complaint("== a\n\u{1b}[2J")
+  expect complaint(parse, "") == "1: the story has no scenes"
+  expect complaint(parse, ['\n', 0xff]) == "2: this line isn't UTF-8"
+  expect complaint(parse, "== a\n\u{1b}[2J")
     == "2: this line has a control character, which can't be printed"
-  expect complaint("Once")
+  expect complaint(parse, "Once")
     .starts_with("1: expected 'title:', 'turn to:', 'the end:', 'variable' or a scene's heading")
-  expect complaint("title: A\ntitle: B") == "2: the story already has a title"
-  expect complaint("== a\n== a") == "2: there's already a scene called 'a'"
-  expect complaint("== the market") == "1: expected nothing more at 'market'"
+  expect complaint(parse, "title: A\ntitle: B") == "2: the story already has a title"
+  expect complaint(parse, "== a\n== a") == "2: there's already a scene called 'a'"
+  expect complaint(parse, "== the market") == "1: expected nothing more at 'market'"
 }
 
 test "a mistake in a scene" {
@@ -111,7 +107,7 @@ test "a mistake in a scene" {
     ("set the pot down, but\nonly if it's hot", "accepted"),
   )
 
-  expect complaint("variable x: no, yes\n== a\n{lines}") == expected
+  expect complaint(parse, "variable x: no, yes\n== a\n{lines}") == expected
 }
 
 // NAME stands for a variable. Each line can be printed by putting a backslash where the ^ is.
@@ -170,9 +166,9 @@ test "a near-instruction is refused at its own line, anywhere in any scene, unti
       template = "{lines[..at].join("\n")}\nLINE\n{lines[at..].join("\n")}"
       for pattern in near_instructions + plain_prose {
         line = pattern.replace("NAME", variable.name).replace("VALUE", variable.values[0])
-        expect complaint(template.replace("LINE", line.replace("^", `\`))) == "accepted"
+        expect complaint(parse, template.replace("LINE", line.replace("^", `\`))) == "accepted"
         if not line.contains("^") { continue }
-        refusal = complaint(template.replace("LINE", line.replace("^", "")))
+        refusal = complaint(parse, template.replace("LINE", line.replace("^", "")))
         expect refusal.starts_with("{at + 1}: ")
       }
     }
@@ -212,7 +208,7 @@ test "inside a scene, such lines are prose" {
 test "the words can't be empty, too wide or given twice" {
   (name, most) = each(("turn to", 20), ("the end", 64))
   for words in ["o", "ọ̀".repeat(most), "次".repeat(most / 2), "o    {"o".repeat(most - 2)}"] {
-    expect complaint("\n{name}: {words}\n== a") == "accepted"
+    expect complaint(parse, "\n{name}: {words}\n== a") == "accepted"
   }
 
   for (words, width) in [
@@ -222,11 +218,11 @@ test "the words can't be empty, too wide or given twice" {
     ("o".repeat(most + 1), most + 1),
     ("o{"次".repeat(most / 2)}", most + 1),
   ] {
-    expect complaint("\n{name}: {words}\n== a")
+    expect complaint(parse, "\n{name}: {words}\n== a")
       == "2: the words for '{name}' have to be 1 to {most} columns wide, not {width}"
   }
 
-  expect complaint("{name}: {name}\ntitle: A\n{name}: {name}\n== a")
+  expect complaint(parse, "{name}: {name}\ntitle: A\n{name}: {name}\n== a")
     == "3: the story already has words for '{name}'"
 }
 
@@ -279,7 +275,7 @@ test "whatever is commented out, an instruction stays with its own choice or is 
   for seed in 0..400 {
     draft = with_lines_commented_out(writer.random_tale(seed).source(), seed)
     if draft.orphan is some(line) {
-      refusal = complaint(draft.typed)
+      refusal = complaint(parse, draft.typed)
       expect refusal.starts_with("{line}: ")
       expect refusal.contains("must be commented out too") == draft.orphan_has_choice_above
       if draft.orphan_has_choice_above { kept_from_another += 1 }
@@ -326,8 +322,8 @@ test "invisible characters before a line don't change whether it's refused, or h
       plain = "{lines[..at].join("\n")}\n{line.replace("^", "")}\n{lines[at..].join("\n")}"
       mark = samples[rng.below(samples.size)]
       prefix = ["M", "MM", " M\t", "M\u{a0}M"][rng.below(4)].replace("M", "{mark}")
-      verdict = complaint(plain)
-      expect complaint(marks.before_each_line(plain, prefix)) == verdict
+      verdict = complaint(parse, plain)
+      expect complaint(parse, marks.before_each_line(plain, prefix)) == verdict
       if verdict == "accepted" { accepted += 1 } else { refused += 1 }
     }
   }
@@ -337,7 +333,7 @@ test "invisible characters before a line don't change whether it's refused, or h
 
 // The random stories use the whole format, so a new kind of line will turn up here.
 test "the hint above the first scene names every kind of line that can stand there" {
-  hint = complaint("Once")
+  hint = complaint(parse, "Once")
   for seed in 0..40 {
     source = writer.random_tale(seed).source()
     for line in source.cut_text("== s0").0.lines() {

@@ -1,11 +1,8 @@
+import /src/helpers { complaint }
+
 fn declare(text: Str) -> Variable {
   var tokens = Tokens(text, 1)
   parse(edit tokens, [Variable { name: "letter", values: ["no", "yes"] }])
-}
-
-fn complaint(text: Str) -> Text {
-  _ = declare(text) catch Mistake(mistake) { return mistake.message }
-  "accepted"
 }
 
 fn numbers(count: Size) -> Text { List.filled_by(count, number => "{number}").join(", ") }
@@ -18,26 +15,26 @@ test "a variable starts at its first value, unless it names another" {
 }
 
 test "a mistake says what was wrong" {
-  expect complaint("letter: a") == "there's already a variable called 'letter'"
-  expect complaint("end: a") == "a variable can't be called 'end'"
-  expect complaint("x: at") == "a value can't be called 'at'"
-  expect complaint("x:") == "expected a value"
-  expect complaint("x: a b") == "expected nothing more at 'b'"
-  expect complaint("x: a, a") == "'a' is listed twice"
-  expect complaint("x: a (starts at b)") == "'x' can't be 'b', only a"
-  expect complaint("x: 2, 1, 0") == "list numbers from the lowest to the highest"
-  expect complaint("x: {numbers(257)}") == "there can be 256 values at most"
+  expect complaint(declare, "letter: a") == "1: there's already a variable called 'letter'"
+  expect complaint(declare, "end: a") == "1: a variable can't be called 'end'"
+  expect complaint(declare, "x: at") == "1: a value can't be called 'at'"
+  expect complaint(declare, "x:") == "1: expected a value"
+  expect complaint(declare, "x: a b") == "1: expected nothing more at 'b'"
+  expect complaint(declare, "x: a, a") == "1: 'a' is listed twice"
+  expect complaint(declare, "x: a (starts at b)") == "1: 'x' can't be 'b', only a"
+  expect complaint(declare, "x: 2, 1, 0") == "1: list numbers from the lowest to the highest"
+  expect complaint(declare, "x: {numbers(257)}") == "1: there can be 256 values at most"
 }
 
 const split_amount =
-  "a comma would split this amount in two. Write 1500 for 1,500, or put a space after the comma"
+  "1: a comma would split this amount in two. Write 1500 for 1,500, or put a space after the comma"
 
 test "an amount that's written with commas is never read as several values" (amount: u32) {
   (before, after) =
     each(("", ""), ("-", ""), ("0, ", ""), ("0,", ", lots"), ("N", "k (starts at 0)"))
   typed = Int(amount).with_commas()
   if amount >= 1000 {
-    expect complaint("naira: {before}{typed}{after}") == split_amount
+    expect complaint(declare, "naira: {before}{typed}{after}") == split_amount
   } else {
     expect declare("naira: broke, {typed}, rich").values == ["broke", typed, "rich"]
   }
@@ -59,7 +56,7 @@ test "a comma is refused just where it could be part of an amount" {
 
   list = "none, {first}{gap}{second}, all"
   if ends_in_digit and gap == "," and has_three_digits {
-    expect complaint("x: {list}") == split_amount
+    expect complaint(declare, "x: {list}") == split_amount
   } else {
     expect declare("x: {list}").values == ["none", first, second, "all"]
   }
@@ -67,6 +64,6 @@ test "a comma is refused just where it could be part of an amount" {
 
 test "that comes before any other complaint about the list" {
   list = each("0,100,200", "0, 2,000", "1,500, 2,500", "at, 1,500", "₦1,500", "{numbers(257)},999")
-  expect complaint("x: {list}") == split_amount
-  expect complaint("x: 0, 1500 (starts at 1,500)") == "'x' can't be '1', only 0, 1500"
+  expect complaint(declare, "x: {list}") == split_amount
+  expect complaint(declare, "x: 0, 1500 (starts at 1,500)") == "1: 'x' can't be '1', only 0, 1500"
 }
