@@ -1,5 +1,9 @@
 // These tests run the real main on a simulated machine.
 import server/scenarios { CommandResult, check_all_or_nothing, read_file, run_command, write_file }
+import ./command/helpers {
+  expect_book, expect_refusal_at, ferry, knock, knock_book, on_the_road, printed_book, refusal,
+  with_each_tale, with_story,
+}
 import ./model/accounts
 import ./model/browser
 import ./model/marks
@@ -10,29 +14,6 @@ import ./model/reader
 import ./model/tales { Action, Choice, Scene, Tale, Variable }
 import ./model/writer
 
-const knock = """
-  title: Knock
-  == door
-  A door.
-  * Knock -> inside
-  == inside
-  It opens.
-  """
-
-const knock_book =
-  "Knock\n\n\n— 1 —\n\nA door.\n\nKnock\tturn to 2\n\n\n— 2 —\n\nIt opens.\n\nTHE END\n\n\n"
-
-fn with_story(source: [u8], scene: fn()) {
-  scenarios.run(main, autostart: false, () => {
-    write_file("story", source)
-    scene()
-  })
-}
-
-fn refusal(exit_code: u8, message: Str) -> CommandResult {
-  CommandResult { exit_code, stderr: "turnto: {message}\n" }
-}
-
 test "prints the book, or saves it" with scenarios {
   with_story(knock, () => {
     printed = run_command("story --no-wrap")
@@ -42,8 +23,6 @@ test "prints the book, or saves it" with scenarios {
     expect run_command("story").stdout.contains("  * Knock ....")
   })
 }
-
-const ferry: [u8] = embed "../examples/last-ferry.story"
 
 test "the example in README.md" with scenarios {
   with_story(ferry, () => {
@@ -93,20 +72,6 @@ test "a warning doesn't stop the book" with scenarios {
   })
 }
 
-// A story with this text in the scene that starts at line 5.
-fn on_the_road(text: Str) -> Text {
-  "variable wet: no, yes\n== gate\n* Wait -> road\n* Run -> town\n== road\n{text}\n== town\nHome.\n"
-}
-
-// Expects exit code 1, no book and one message, which names this line.
-fn expect_refusal_at(line: Int) {
-  for command in ["story", "story -o book"] {
-    refused = run_command(command)
-    expect refused.exit_code == 1 and refused.stdout == "" and read_file("book") is none
-    expect refused.stderr.starts_with("turnto: story:{line}: ") and refused.stderr.lines().size == 1
-  }
-}
-
 test "a number that the writer typed stops the book" with scenarios {
   with_story(on_the_road("The road forks. Turn to 12."), () => expect_refusal_at(5))
 }
@@ -135,7 +100,7 @@ test "a backslash prints it as prose, and what's only a little like one needs no
   ]
 
   with_story(on_the_road(lines.join("\n")), () => {
-    expect printed_book("--no-wrap", is_saved: false)
+    expect printed_book("--no-wrap")
       == "— 1 —\n\nWait\tturn to 2\nRun\tturn to 3\n\n\n— 2 —\n\n"
         + `The sign says "Ikorodu → 5 km". You mean to set wet clothes on the line, and to `
         + "raise wetland rice, as https://rice.example says. "
@@ -226,7 +191,7 @@ fn twenty_forks_book() -> Text {
 
 test "a variable that the story is done with doesn't count against the limit" with scenarios {
   with_story(twenty_forks(), () => {
-    expect printed_book("--no-wrap --limit 61", is_saved: false) == twenty_forks_book()
+    expect printed_book("--no-wrap --limit 61") == twenty_forks_book()
   })
 }
 
@@ -315,33 +280,23 @@ test "--seed decides the order of the passages, and not the report" with scenari
   })
 }
 
-fn printed_book(options: Str, is_saved: Bool) -> Text {
-  ran = run_command(if is_saved { "story {options} -o book" } else { "story {options}" })
-  expect ran.exit_code == 0
-  if is_saved { read_file("book") else panic("no book was saved") } else { ran.stdout }
-}
-
 test "the printed book reads as the story does, and has no passage to spare" with scenarios {
   set_time_limit(120s)
   var with_copies = 0, with_merges = 0, with_wrapped_text = 0, with_wrapped_label = 0
-  with_story(
-    "",
-    () => for index, tale in writer.sound_tales(600) {
-      write_file("story", tale.source())
-      is_wrapped = index % 3 != 0
-      options = if is_wrapped { "--seed {index}" } else { "--seed {index} --no-wrap" }
-      printed = printed_book(options, is_saved: index % 2 == 0)
-      edition = reader.read_edition(printed, tale, is_wrapped)
+  with_each_tale(writer.sound_tales(600), (index, tale) => {
+    is_wrapped = index % 3 != 0
+    options = if is_wrapped { "--seed {index}" } else { "--seed {index} --no-wrap" }
+    printed = printed_book(options, is_saved: index % 2 == 0)
+    edition = reader.read_edition(printed, tale, is_wrapped)
 
-      found_at = edition.read_beside(tale)
-      expect Set.of(found_at.values()) == Set.of(edition.entries.keys())
-      expect edition.alike_pairs().all(((a, b)) => a == b)
-      if edition.entries.size > tale.scenes.size { with_copies += 1 }
-      if edition.entries.size < memory.situations(tale).size { with_merges += 1 }
-      if printed.contains("folded,\nas she said") { with_wrapped_text += 1 }
-      if printed.contains("almond\n    tree") { with_wrapped_label += 1 }
-    },
-  )
+    found_at = edition.read_beside(tale)
+    expect Set.of(found_at.values()) == Set.of(edition.entries.keys())
+    expect edition.alike_pairs().all(((a, b)) => a == b)
+    if edition.entries.size > tale.scenes.size { with_copies += 1 }
+    if edition.entries.size < memory.situations(tale).size { with_merges += 1 }
+    if printed.contains("folded,\nas she said") { with_wrapped_text += 1 }
+    if printed.contains("almond\n    tree") { with_wrapped_label += 1 }
+  })
 
   expect with_copies > 75 and with_merges > 150
   expect with_wrapped_text > 10 and with_wrapped_label > 10
@@ -350,21 +305,18 @@ test "the printed book reads as the story does, and has no passage to spare" wit
 test "a story is refused exactly when a reader could be shown a typed number" with scenarios {
   set_time_limit(120s)
   var refused = 0, hidden = 0
-  with_story(
-    "",
-    () => for seed, plain in writer.sound_tales(400) {
-      numbered = numbers.with_typed_number(plain, seed)
-      write_file("story", numbered.tale.source())
-      if numbered.can_be_seen {
-        expect_refusal_at(numbered.line)
-        refused += 1
-      } else {
-        printed = printed_book("--no-wrap", is_saved: false)
-        _ = reader.read_edition(printed, plain, is_wrapped: false).read_beside(numbered.tale)
-        hidden += 1
-      }
-    },
-  )
+  with_each_tale(writer.sound_tales(400), (seed, plain) => {
+    numbered = numbers.with_typed_number(plain, seed)
+    write_file("story", numbered.tale.source())
+    if numbered.can_be_seen {
+      expect_refusal_at(numbered.line)
+      refused += 1
+    } else {
+      printed = printed_book("--no-wrap")
+      _ = reader.read_edition(printed, plain, is_wrapped: false).read_beside(numbered.tale)
+      hidden += 1
+    }
+  })
 
   expect refused > 100 and hidden > 100
 }
@@ -377,37 +329,28 @@ const odd_spaces =
 test "spare spaces of any kind change nothing, in a book, a report or a refusal" with scenarios {
   set_time_limit(120s)
   kinds = odd_spaces.char_list()
-  with_story(
-    "",
-    () => for seed in 0..200 {
-      source = writer.random_tale(seed).source()
-      write_file("story", source)
-      plain = run_command("story")
-      odd = kinds[seed % kinds.size]
-      write_file("story", source.replace(" ", "{odd} {odd}").replace("\n", "{odd}\n{odd}"))
-      expect run_command("story") == plain
-    },
-  )
+  with_each_tale(writer.random_tales(200), (index, tale) => {
+    plain = run_command("story")
+    odd = kinds[index % kinds.size]
+    write_file("story", tale.source().replace(" ", "{odd} {odd}").replace("\n", "{odd}\n{odd}"))
+    expect run_command("story") == plain
+  })
 }
 
 test "a sound story gets a book exactly when its situations are within the limit" with scenarios {
   set_time_limit(120s)
   var with_forgetting = 0
-  with_story(
-    "",
-    () => for tale in writer.sound_tales(600) {
-      write_file("story", tale.source())
-      count = memory.situations(tale).size
-      if count < tale.distances().size { with_forgetting += 1 }
-      enough = run_command("story --limit {count}")
-      expect enough.exit_code == 0 and enough.stderr.contains(", {count} situation")
-      if count == 1 { continue }
-      short = run_command("story --limit {count - 1}")
-      expect short.exit_code == 1 and short.stdout == ""
-      expect short.stderr.starts_with("turnto: the story has more than {count - 1} situation")
-      expect names_only_needed_variables(short.stderr, tale)
-    },
-  )
+  with_each_tale(writer.sound_tales(600), (_, tale) => {
+    count = memory.situations(tale).size
+    if count < tale.distances().size { with_forgetting += 1 }
+    enough = run_command("story --limit {count}")
+    expect enough.exit_code == 0 and enough.stderr.contains(", {count} situation")
+    if count == 1 { return }
+    short = run_command("story --limit {count - 1}")
+    expect short.exit_code == 1 and short.stdout == ""
+    expect short.stderr.starts_with("turnto: the story has more than {count - 1} situation")
+    expect names_only_needed_variables(short.stderr, tale)
+  })
 
   expect with_forgetting > 50
 }
@@ -424,24 +367,21 @@ fn names_only_needed_variables(message: Str, tale: Tale) -> Bool {
 // This doesn't go by the rule for what's needed, so it can catch a mistake that the model repeats.
 test "a variable that's finished with in the first scene adds no situation later" with scenarios {
   set_time_limit(120s)
-  with_story(
-    "",
-    () => for tale in writer.sound_tales(100) {
-      var prefaced = copy tale
-      add_preface(edit prefaced)
-      write_file("story", prefaced.source())
-      plain = run_command("story")
-      for edit scene in prefaced.scenes {
-        for pick, edit choice in scene.choices {
-          done = tale.variables.size
-          choice.actions.push(Action { variable: done, verb: :set(pick % 2), check: none })
-        }
+  with_each_tale(writer.sound_tales(100), (_, tale) => {
+    var prefaced = copy tale
+    add_preface(edit prefaced)
+    write_file("story", prefaced.source())
+    plain = run_command("story")
+    for edit scene in prefaced.scenes {
+      for pick, edit choice in scene.choices {
+        done = tale.variables.size
+        choice.actions.push(Action { variable: done, verb: :set(pick % 2), check: none })
       }
+    }
 
-      write_file("story", prefaced.source())
-      expect plain.exit_code == 0 and totals(run_command("story")) == totals(plain)
-    },
-  )
+    write_file("story", prefaced.source())
+    expect plain.exit_code == 0 and totals(run_command("story")) == totals(plain)
+  })
 }
 
 fn totals(ran: CommandResult) -> List<Text> {
@@ -480,20 +420,15 @@ fn leads_to_a_mistake(tale: Tale, steps: [Str]) -> Bool {
 test "a story with a mistake gets no book, and a shortest way to the mistake" with scenarios {
   set_time_limit(120s)
   var long_ways = 0
-  with_story(
-    "",
-    () => for seed in 0..300 {
-      tale = writer.random_tale(seed)
-      broken = tale.distances().filter((state, _) => tale.play(state) is none)
-      nearest = broken.values().min() else continue
-      write_file("story", tale.source())
-      refused = run_command("story")
-      expect refused.exit_code == 1 and refused.stdout == ""
-      steps = refused.stderr.lines().filter(line => line.starts_with("  "))
-      expect steps.size == nearest and leads_to_a_mistake(tale, steps)
-      if nearest > 1 { long_ways += 1 }
-    },
-  )
+  with_each_tale(writer.random_tales(300), (_, tale) => {
+    broken = tale.distances().filter((state, _) => tale.play(state) is none)
+    nearest = broken.values().min() else return
+    refused = run_command("story")
+    expect refused.exit_code == 1 and refused.stdout == ""
+    steps = refused.stderr.lines().filter(line => line.starts_with("  "))
+    expect steps.size == nearest and leads_to_a_mistake(tale, steps)
+    if nearest > 1 { long_ways += 1 }
+  })
 
   expect long_ways > 10
 }
@@ -503,25 +438,22 @@ fn pages(lines: Int) -> Text { (F64(lines) / 40.0).to_fixed(1) }
 test "the report agrees with what a model counts in the printed book" with scenarios {
   set_time_limit(120s)
   var with_two_charged = 0
-  with_story("", () => {
-    for index, tale in writer.sound_tales(1000) {
-      write_file("story", tale.source())
-      printed = run_command("story --seed {index}")
-      edition = reader.read_edition(printed.stdout, tale, is_wrapped: true)
-      charges = accounts.charges(tale, edition, edition.read_beside(tale))
-      told = printed.stderr.lines().filter(line => not line.starts_with("warning: "))
+  with_each_tale(writer.sound_tales(1000), (index, tale) => {
+    printed = run_command("story --seed {index}")
+    edition = reader.read_edition(printed.stdout, tale, is_wrapped: true)
+    charges = accounts.charges(tale, edition, edition.read_beside(tale))
+    told = printed.stderr.lines().filter(line => not line.starts_with("warning: "))
 
-      passages = edition.entries.size.with_noun("passage", "passages")
-      lines = edition.entries.values().sum(entry => entry.lines)
-      expect told[0].ends_with(", {passages}, about {pages(lines)} pages.")
-      expected_rows = charges.sorted_by(charge => -charge.lines).map(charge => {
-        "{charge.variable} {pages(charge.lines)} {charge.passages} {charge.worst_scene else "-"}"
-      })
+    passages = edition.entries.size.with_noun("passage", "passages")
+    lines = edition.entries.values().sum(entry => entry.lines)
+    expect told[0].ends_with(", {passages}, about {pages(lines)} pages.")
+    expected_rows = charges.sorted_by(charge => -charge.lines).map(charge => {
+      "{charge.variable} {pages(charge.lines)} {charge.passages} {charge.worst_scene else "-"}"
+    })
 
-      expect told[3..].map(row => row.words().list().join(" ")) == expected_rows
-      expect run_command("story --no-wrap").stderr == printed.stderr
-      if charges.count(charge => charge.lines > 0) > 1 { with_two_charged += 1 }
-    }
+    expect told[3..].map(row => row.words().list().join(" ")) == expected_rows
+    expect run_command("story --no-wrap").stderr == printed.stderr
+    if charges.count(charge => charge.lines > 0) > 1 { with_two_charged += 1 }
   })
 
   expect with_two_charged > 75
@@ -537,32 +469,20 @@ const ferry_pages: [u8] = embed "../test/paged/last-ferry.txt"
 const doors: [u8] = embed "../test/paged/doors.story"
 const doors_pages: [u8] = embed "../test/paged/doors.txt"
 
-// Expects this book, whether it's printed or saved, and a report whose first line ends so.
-fn expect_pages(source: [u8], options: Str, expected: [u8], totals_end: Str) {
-  with_story(source, () => {
-    printed = run_command("story --paged {options}")
-    expect printed.exit_code == 0 and printed.stdout == expected.utf8_lossy()
-    expect printed.stderr.lines()[0].ends_with(", {totals_end}")
-    expect run_command("story --paged {options} -o book")
-      == CommandResult { stderr: printed.stderr }
-    expect read_file("book") == printed.stdout
-  })
-}
-
 test "--paged prints the book in pages, and counts them" with scenarios {
-  expect_pages(toll, "", toll_pages, "3 passages, 4 pages.")
+  expect_book(toll, "--paged", toll_pages, "3 passages, 4 pages.")
 }
 
 test "a passage runs overleaf, and what it leads to waits for the next spread" with scenarios {
-  expect_pages(porch, "--lines 10", porch_pages, "3 passages, 5 pages.")
+  expect_book(porch, "--paged --lines 10", porch_pages, "3 passages, 5 pages.")
 }
 
 test "passages wait in the order that --seed gives" with scenarios {
-  expect_pages(yam, "--lines 20 --seed 4", yam_pages, "10 passages, 6 pages.")
+  expect_book(yam, "--paged --lines 20 --seed 4", yam_pages, "10 passages, 6 pages.")
 }
 
 test "the example, in pages" with scenarios {
-  expect_pages(ferry, "", ferry_pages, "29 passages, 10 pages.")
+  expect_book(ferry, "--paged", ferry_pages, "29 passages, 10 pages.")
 }
 
 test "a story that needs a longer page gets no book" with scenarios {
@@ -578,7 +498,7 @@ test "a story that needs a longer page gets no book" with scenarios {
 }
 
 test "and gets one at the length that it was told" with scenarios {
-  expect_pages(doors, "--lines 12", doors_pages, "3 passages, 4 pages.")
+  expect_book(doors, "--paged --lines 12", doors_pages, "3 passages, 4 pages.")
 }
 
 test "--lines is from 10 to 200 and needs --paged, which doesn't go with --no-wrap" with scenarios {
@@ -660,32 +580,28 @@ test "the pages, or the refusal, are those that a model makes from the unpaged b
     with scenarios {
   set_time_limit(120s)
   var refused = 0, with_blank_page = 0, with_run_on = 0
-  with_story(
-    "",
-    () => for index, tale in writer.sound_tales(600) {
-      write_file("story", tale.source())
-      unpaged = printed_book("--seed {index}", is_saved: false)
-      edition = reader.read_edition(unpaged, tale, is_wrapped: true)
-      (line, needed) = greatest_need(tale, unpaged, edition)
-      if needed > 10 {
-        short = run_command("story --paged --lines {10 + index % (needed - 10)}")
-        expect short.exit_code == 1 and short.stdout == ""
-        expect short.stderr.starts_with("turnto: story:{line}: ")
-        expect short.stderr.contains(" {needed} lines")
-        refused += 1
-      }
+  with_each_tale(writer.sound_tales(600), (index, tale) => {
+    unpaged = printed_book("--seed {index}")
+    edition = reader.read_edition(unpaged, tale, is_wrapped: true)
+    (line, needed) = greatest_need(tale, unpaged, edition)
+    if needed > 10 {
+      short = run_command("story --paged --lines {10 + index % (needed - 10)}")
+      expect short.exit_code == 1 and short.stdout == ""
+      expect short.stderr.starts_with("turnto: story:{line}: ")
+      expect short.stderr.contains(" {needed} lines")
+      refused += 1
+    }
 
-      length = max(needed, 10) + [0, 0, 1, 2, 3, 5, 8, 13, 30, 100][index % 10]
-      printed = run_command("story --seed {index} --paged --lines {length}")
-      expect printed.stdout == printer.paged(unpaged, edition, tale.title is not none, length)
-      expect printed.stderr.contains(", {printed.stdout.count("\u{c}") + 1} page")
-      if printed.stdout.cut_text("— 1 —").1?.contains("\u{c}\u{c}") == true { with_blank_page += 1 }
-      if printed.stdout.split('\u{c}')
-          .any(page => page.lines().get(2) is some(top) and reader.heading_number(top) is none) {
-        with_run_on += 1
-      }
-    },
-  )
+    length = max(needed, 10) + [0, 0, 1, 2, 3, 5, 8, 13, 30, 100][index % 10]
+    printed = run_command("story --seed {index} --paged --lines {length}")
+    expect printed.stdout == printer.paged(unpaged, edition, tale.title is not none, length)
+    expect printed.stderr.contains(", {printed.stdout.count("\u{c}") + 1} page")
+    if printed.stdout.cut_text("— 1 —").1?.contains("\u{c}\u{c}") == true { with_blank_page += 1 }
+    if printed.stdout.split('\u{c}')
+        .any(page => page.lines().get(2) is some(top) and reader.heading_number(top) is none) {
+      with_run_on += 1
+    }
+  })
 
   expect refused > 50 and with_blank_page > 100 and with_run_on > 50
 }
@@ -693,24 +609,19 @@ test "the pages, or the refusal, are those that a model makes from the unpaged b
 test "a paged book has no spoiler and no long page, and reads as the unpaged one" with scenarios {
   set_time_limit(120s)
   var with_spoilers_before = 0
-  with_story(
-    "",
-    () => for index, tale in writer.sound_tales(600) {
-      write_file("story", tale.source())
-      unpaged =
-        browser.leaf_through(printed_book("", is_saved: false), tale.lead(), is_paged: false)
-      length = 24 + index % 40
-      printed = printed_book("--seed {index} --paged --lines {length}", is_saved: index % 2 == 0)
-      for page in printed.split('\u{c}') {
-        expect page.count("\n") <= length and (page.is_empty() or page.ends_with("\n"))
-      }
+  with_each_tale(writer.sound_tales(600), (index, tale) => {
+    unpaged = browser.leaf_through(printed_book(""), tale.lead(), is_paged: false)
+    length = 24 + index % 40
+    printed = printed_book("--seed {index} --paged --lines {length}", is_saved: index % 2 == 0)
+    for page in printed.split('\u{c}') {
+      expect page.count("\n") <= length and (page.is_empty() or page.ends_with("\n"))
+    }
 
-      paged = browser.leaf_through(printed, tale.lead(), is_paged: true)
-      expect not browser.has_spoiler(paged)
-      browser.expect_alike(unpaged, paged)
-      if browser.has_spoiler(unpaged) { with_spoilers_before += 1 }
-    },
-  )
+    paged = browser.leaf_through(printed, tale.lead(), is_paged: true)
+    expect not browser.has_spoiler(paged)
+    browser.expect_alike(unpaged, paged)
+    if browser.has_spoiler(unpaged) { with_spoilers_before += 1 }
+  })
 
   expect with_spoilers_before > 300
 }
@@ -726,14 +637,6 @@ const oja_paged_book: [u8] = embed "../test/words/oja-paged.txt"
 const karshe: [u8] = embed "../test/words/karshe.story"
 const karshe_book: [u8] = embed "../test/words/karshe.txt"
 
-fn expect_book(source: [u8], options: Str, expected: [u8]) {
-  with_story(source, () => {
-    for is_saved in [false, true] {
-      expect printed_book(options, is_saved) == expected.utf8_lossy()
-    }
-  })
-}
-
 test "a story can give its own words for 'turn to' and THE END" with scenarios {
   expect_book(oja, "", oja_book)
 }
@@ -745,7 +648,7 @@ test "they follow the tab with --no-wrap, and a line in a scene is prose" with s
 test "wide words make the labels wrap sooner" with scenarios { expect_book(danfo, "", danfo_book) }
 
 test "a paged book has them too" with scenarios {
-  expect_pages(oja_paged, "--lines 12", oja_paged_book, "3 passages, 6 pages.")
+  expect_book(oja_paged, "--paged --lines 12", oja_paged_book, "3 passages, 6 pages.")
 }
 
 test "their braces are printed, and what isn't given stays in English" with scenarios {
@@ -769,32 +672,29 @@ test "so does a number that the writer typed after her own words" with scenarios
 test "the words change no passage's number, and no choice's destination" with scenarios {
   set_time_limit(120s)
   var with_more_lines = 0
-  with_story(
-    "",
-    () => for index, tale in writer.sound_tales(400) {
-      is_wrapped = index % 4 != 0
-      options = if is_wrapped { "--seed {index}" } else { "--seed {index} --no-wrap" }
-      plain = Tale { ..tale, turn_to: none, the_end: none }
-      worded = Tale {
-        ..tale,
-        turn_to: writer.leads[index % writer.leads.size],
-        the_end: writer.endings[index % writer.endings.size],
-      }
+  with_each_tale(writer.sound_tales(400), (index, tale) => {
+    is_wrapped = index % 4 != 0
+    options = if is_wrapped { "--seed {index}" } else { "--seed {index} --no-wrap" }
+    plain = Tale { ..tale, turn_to: none, the_end: none }
+    worded = Tale {
+      ..tale,
+      turn_to: writer.leads[index % writer.leads.size],
+      the_end: writer.endings[index % writer.endings.size],
+    }
 
-      editions = [plain, worded].map(version => {
-        write_file("story", version.source())
-        reader.read_edition(printed_book(options, is_saved: false), version, is_wrapped)
-      })
+    editions = [plain, worded].map(version => {
+      write_file("story", version.source())
+      reader.read_edition(printed_book(options), version, is_wrapped)
+    })
 
-      (before, after) = (editions[0].entries, editions[1].entries)
-      expect after.size == before.size
-      for number, entry in before {
-        expect after[number].sight == entry.sight and after[number].numbers == entry.numbers
-      }
+    (before, after) = (editions[0].entries, editions[1].entries)
+    expect after.size == before.size
+    for number, entry in before {
+      expect after[number].sight == entry.sight and after[number].numbers == entry.numbers
+    }
 
-      if before.any((number, entry) => after[number].lines > entry.lines) { with_more_lines += 1 }
-    },
-  )
+    if before.any((number, entry) => after[number].lines > entry.lines) { with_more_lines += 1 }
+  })
 
   expect with_more_lines > 10
 }
@@ -880,16 +780,13 @@ test "with a mark before every line, a story reads the same but for the marks" w
   set_time_limit(120s)
   samples = marks.samples()
   var with_marks_kept = 0
-  with_story(
-    "",
-    () => for index, tale in writer.sound_tales(200) {
-      mark = "{samples[index % samples.size]}"
-      write_file("story", marks.before_each_line(tale.source(), mark))
-      printed = printed_book("--no-wrap", is_saved: false)
-      _ = reader.read_edition(printed.replace(mark, ""), tale, is_wrapped: false).read_beside(tale)
-      if printed.contains("{mark}Rain") { with_marks_kept += 1 }
-    },
-  )
+  with_each_tale(writer.sound_tales(200), (index, tale) => {
+    mark = "{samples[index % samples.size]}"
+    write_file("story", marks.before_each_line(tale.source(), mark))
+    printed = printed_book("--no-wrap")
+    _ = reader.read_edition(printed.replace(mark, ""), tale, is_wrapped: false).read_beside(tale)
+    if printed.contains("{mark}Rain") { with_marks_kept += 1 }
+  })
 
   expect with_marks_kept > 100
 }

@@ -59,6 +59,8 @@ pub fn random_tale(seed: Int) -> Tale {
   Tale { title, turn_to, the_end, variables, scenes }
 }
 
+pub fn random_tales(count: Size) -> List<Tale> { List.filled_by(count, seed => random_tale(seed)) }
+
 pub fn sound_tales(count: Size) -> List<Tale> {
   var sound = List<Tale>(), seed = 0
   while sound.size < count {
