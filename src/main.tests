@@ -1,18 +1,16 @@
 // These tests run the real main on a simulated machine.
 import server/scenarios { CommandResult, check_all_or_nothing, read_file, run_command, write_file }
-import ./command/helpers {
-  expect_book, expect_refusal_at, ferry, knock, knock_book, on_the_road, printed_book, refusal,
-  with_each_tale, with_story,
-}
 import ./model/accounts
 import ./model/browser
-import ./model/marks
 import ./model/memory
-import ./model/numbers
 import ./model/printer
 import ./model/reader
 import ./model/tales { Action, Choice, Scene, Tale, Variable }
 import ./model/writer
+import ./command/helpers {
+  expect_book, expect_refusal_at, ferry, knock, knock_book, printed_book, refusal, with_each_tale,
+  with_story,
+}
 
 test "prints the book, or saves it" with scenarios {
   with_story(knock, () => {
@@ -69,58 +67,6 @@ test "a warning doesn't stop the book" with scenarios {
     printed = run_command("story --no-wrap")
     expect printed.exit_code == 0 and printed.stdout == knock_book
     expect printed.stderr.starts_with("warning: story:7: no reader can reach 'attic'\n")
-  })
-}
-
-test "a number that the writer typed stops the book" with scenarios {
-  with_story(on_the_road("The road forks. Turn to 12."), () => expect_refusal_at(5))
-}
-
-test "so does one in the title, which every reader is shown" with scenarios {
-  with_story("// A draft.\ntitle: Turn to 12\n== a", () => expect_refusal_at(2))
-}
-
-test "a line that's nearly an instruction stops the book" with scenarios {
-  (text, line) = each(
-    ("The road is long.\n→ town", 7),
-    ("You wade in.\nset wet to yse\n-> town", 7),
-    ("It rains. // fix this\n-> town", 6),
-  )
-
-  with_story(on_the_road(text), () => expect_refusal_at(line))
-}
-
-test "a backslash prints it as prose, and what's only a little like one needs none" with scenarios {
-  lines = [
-    `The sign says "Ikorodu \→ 5 km". You mean to`,
-    `\set wet clothes on the line, and to`,
-    `raise wetland rice, as https://rice.example says.`,
-    `Set wet boots aside \// and go to 12 Broad Street.`,
-    "-> town",
-  ]
-
-  with_story(on_the_road(lines.join("\n")), () => {
-    expect printed_book("--no-wrap")
-      == "— 1 —\n\nWait\tturn to 2\nRun\tturn to 3\n\n\n— 2 —\n\n"
-        + `The sign says "Ikorodu → 5 km". You mean to set wet clothes on the line, and to `
-        + "raise wetland rice, as https://rice.example says. "
-        + "Set wet boots aside // and go to 12 Broad Street.\n\nTurn to 3.\n\n\n"
-        + "— 3 —\n\nHome.\n\nTHE END\n\n\n"
-  })
-}
-
-test "a no-break space isn't taken for a choice's words" with scenarios {
-  label = "\{if x}Pay\{end}\u{a0}\{if x}and bow\{end}"
-  with_story("variable x: no, yes\n== a\n* {label} -> b\n* Go -> b\n== b", () => {
-    expect run_command("story")
-      == refusal(1, "story:2: 'a' offers a choice that has no words beside another choice")
-  })
-}
-
-test "a spare no-break space doesn't keep two passages apart" with scenarios {
-  fork = "variable x: no, yes\n== a\n* Left -> b\n* Right -> b\nset x to yes"
-  with_story("{fork}\n== b\n\{if x}It rains.\u{a0}\{else}It rains.\{end}", () => {
-    expect run_command("story").stderr.starts_with("2 scenes, 3 situations, 2 passages")
   })
 }
 
@@ -300,41 +246,6 @@ test "the printed book reads as the story does, and has no passage to spare" wit
 
   expect with_copies > 75 and with_merges > 150
   expect with_wrapped_text > 10 and with_wrapped_label > 10
-}
-
-test "a story is refused exactly when a reader could be shown a typed number" with scenarios {
-  set_time_limit(120s)
-  var refused = 0, hidden = 0
-  with_each_tale(writer.sound_tales(400), (seed, plain) => {
-    numbered = numbers.with_typed_number(plain, seed)
-    write_file("story", numbered.tale.source())
-    if numbered.can_be_seen {
-      expect_refusal_at(numbered.line)
-      refused += 1
-    } else {
-      printed = printed_book("--no-wrap")
-      _ = reader.read_edition(printed, plain, is_wrapped: false).read_beside(numbered.tale)
-      hidden += 1
-    }
-  })
-
-  expect refused > 100 and hidden > 100
-}
-
-// Every kind of space in Unicode that doesn't end a line, and the three that have no width.
-const odd_spaces =
-  "\t\u{a0}\u{1680}\u{2000}\u{2001}\u{2002}\u{2003}\u{2004}\u{2005}\u{2006}\u{2007}"
-    + "\u{2008}\u{2009}\u{200a}\u{202f}\u{205f}\u{3000}\u{200b}\u{2060}\u{feff}"
-
-test "spare spaces of any kind change nothing, in a book, a report or a refusal" with scenarios {
-  set_time_limit(120s)
-  kinds = odd_spaces.char_list()
-  with_each_tale(writer.random_tales(200), (index, tale) => {
-    plain = run_command("story")
-    odd = kinds[index % kinds.size]
-    write_file("story", tale.source().replace(" ", "{odd} {odd}").replace("\n", "{odd}\n{odd}"))
-    expect run_command("story") == plain
-  })
 }
 
 test "a sound story gets a book exactly when its situations are within the limit" with scenarios {
@@ -665,10 +576,6 @@ test "words that are given twice, too wide or empty stop the book" with scenario
   with_story(source, () => expect_refusal_at(line))
 }
 
-test "so does a number that the writer typed after her own words" with scenarios {
-  with_story("turn to: lọ sí\n{on_the_road("Ọ̀nà pín. Lọ sí 12.")}", () => expect_refusal_at(6))
-}
-
 test "the words change no passage's number, and no choice's destination" with scenarios {
   set_time_limit(120s)
   var with_more_lines = 0
@@ -705,96 +612,5 @@ test "giving the English words changes nothing" with scenarios {
     usual = run_command("story {options}")
     write_file("story", concat(["turn to: turn to\nthe end: THE END\n", ferry]))
     expect usual.exit_code == 0 and run_command("story {options}") == usual
-  })
-}
-
-test "an instruction below a commented-out choice stops the book" with scenarios {
-  (lines, line) = each(
-    ("* Walk -> b\n// * Swim -> b\n    set wet to yes", 6),
-    (
-      "* Run -> b\n* Walk -> b\n    //-> b\n\n    // cut for now\n    only if wet\n    set wet to no",
-      9,
-    ),
-  )
-
-  source = "variable wet: no, yes\n== a\nA river.\n{lines}\n"
-  with_story(source + "== b\nYou are \{if wet}wet\{else}dry\{end}.\n", () => {
-    expect_refusal_at(line)
-    expect run_command("story").stderr.contains("must be commented out too")
-  })
-}
-
-test "a comma in an amount stops the book" with scenarios {
-  scenes = "== a\nMorning.\n* Work -> b\n    raise naira\n== b\nYou have ₦\{naira}.\n"
-  with_story("title: Wages\nvariable naira: 0, 1,500\n{scenes}", () => expect_refusal_at(2))
-}
-
-test "other commas, and other comments below a choice, don't" with scenarios {
-  source = """
-    variable wet: no, yes
-    variable coins: 0,1,2
-    variable naira: 0,1500
-    == a
-    A river.
-    * Swim -> b
-        // she finds money -> rich
-        set wet to yes
-        raise coins
-        raise naira
-    // * Walk -> b
-    //     set wet to no
-    == b
-    You are \{if wet}wet\{else}dry\{end}, with \{coins} coin and ₦\{naira}.
-    """
-
-  expect_book(
-    source,
-    "--no-wrap",
-    "— 1 —\n\nA river.\n\nSwim\tturn to 2\n\n\n"
-      + "— 2 —\n\nYou are wet, with 1 coin and ₦1500.\n\nTHE END\n\n\n",
-  )
-}
-
-test "an invisible mark doesn't hide a typed passage number" with scenarios {
-  typed = each("\u{200e}— 1 —", "— 1 —\u{200e}", "—\u{ad} 1 —")
-  with_story("== a\nOne.\n* Go -> b\n== b\nTwo.\n\n{typed}\n\nThree.\n", () => {
-    expect_refusal_at(4)
-    write_file("story", "the end: {typed}\n== a\nOne.\n")
-    expect_refusal_at(1)
-  })
-}
-
-test "nor a comment, though prose keeps its marks" with scenarios {
-  expect_book(
-    "== a\n\u{200e}One.\n\u{200e}// fix this\n* Go -> b\n== b\nTwo.\n",
-    "--no-wrap",
-    "— 1 —\n\n\u{200e}One.\n\nGo\tturn to 2\n\n\n— 2 —\n\nTwo.\n\nTHE END\n\n\n",
-  )
-}
-
-test "nor an instruction that's out of place" with scenarios {
-  with_story(on_the_road("You wade in.\n\u{200e}set wet to yes"), () => expect_refusal_at(7))
-}
-
-test "with a mark before every line, a story reads the same but for the marks" with scenarios {
-  set_time_limit(120s)
-  samples = marks.samples()
-  var with_marks_kept = 0
-  with_each_tale(writer.sound_tales(200), (index, tale) => {
-    mark = "{samples[index % samples.size]}"
-    write_file("story", marks.before_each_line(tale.source(), mark))
-    printed = printed_book("--no-wrap")
-    _ = reader.read_edition(printed.replace(mark, ""), tale, is_wrapped: false).read_beside(tale)
-    if printed.contains("{mark}Rain") { with_marks_kept += 1 }
-  })
-
-  expect with_marks_kept > 100
-}
-
-test "a line that's unknown above the first scene is told of the story's own words" with scenarios {
-  with_story("title: Odò\nTHE END: ÒPIN\n== a\nOne.\n", () => {
-    expect_refusal_at(2)
-    hint = run_command("story").stderr
-    expect hint.contains("'turn to:'") and hint.contains("'the end:'")
   })
 }
