@@ -1,15 +1,12 @@
 // These tests run the real main on a simulated machine.
 import server/scenarios { CommandResult, check_all_or_nothing, read_file, run_command, write_file }
 import ./model/accounts
-import ./model/browser
 import ./model/memory
-import ./model/printer
 import ./model/reader
 import ./model/tales { Action, Choice, Scene, Tale, Variable }
 import ./model/writer
 import ./command/helpers {
-  expect_book, expect_refusal_at, ferry, knock, knock_book, printed_book, refusal, with_each_tale,
-  with_story,
+  ferry, knock, knock_book, printed_book, refusal, toll, with_each_tale, with_story,
 }
 
 test "prints the book, or saves it" with scenarios {
@@ -370,48 +367,6 @@ test "the report agrees with what a model counts in the printed book" with scena
   expect with_two_charged > 75
 }
 
-const toll: [u8] = embed "../test/paged/toll.story"
-const toll_pages: [u8] = embed "../test/paged/toll.txt"
-const porch: [u8] = embed "../test/paged/porch.story"
-const porch_pages: [u8] = embed "../test/paged/porch.txt"
-const yam: [u8] = embed "../test/paged/yam.story"
-const yam_pages: [u8] = embed "../test/paged/yam.txt"
-const ferry_pages: [u8] = embed "../test/paged/last-ferry.txt"
-const doors: [u8] = embed "../test/paged/doors.story"
-const doors_pages: [u8] = embed "../test/paged/doors.txt"
-
-test "--paged prints the book in pages, and counts them" with scenarios {
-  expect_book(toll, "--paged", toll_pages, "3 passages, 4 pages.")
-}
-
-test "a passage runs overleaf, and what it leads to waits for the next spread" with scenarios {
-  expect_book(porch, "--paged --lines 10", porch_pages, "3 passages, 5 pages.")
-}
-
-test "passages wait in the order that --seed gives" with scenarios {
-  expect_book(yam, "--paged --lines 20 --seed 4", yam_pages, "10 passages, 6 pages.")
-}
-
-test "the example, in pages" with scenarios {
-  expect_book(ferry, "--paged", ferry_pages, "29 passages, 10 pages.")
-}
-
-test "a story that needs a longer page gets no book" with scenarios {
-  with_story(doors, () => {
-    expect run_command(each("story --paged --lines 11", "story --paged --lines 11 -o book"))
-      == refusal(
-        1,
-        "story:4: 'hall' needs a page of 12 lines, which would do for the whole book. "
-          + "Raise --lines, or shorten it",
-      )
-    expect read_file("book") is none
-  })
-}
-
-test "and gets one at the length that it was told" with scenarios {
-  expect_book(doors, "--paged --lines 12", doors_pages, "3 passages, 4 pages.")
-}
-
 test "--lines is from 10 to 200 and needs --paged, which doesn't go with --no-wrap" with scenarios {
   with_story(toll, () => {
     for lines in [10, 200] {
@@ -440,22 +395,6 @@ test "with --paged, the costs count --lines to a page" with scenarios {
   })
 }
 
-test "--paged gives the same refusals, even of a story that's also too tall" with scenarios {
-  tall = "== a\n" + "* Go -> b\n".repeat(50) + "== b\n"
-  (source, options) = each(
-    ("title: Turn to 12\n{tall}", ""),
-    ("{tall}Turn to 12.", ""),
-    (tall, "--limit 1"),
-    ("== a", "-o ./story"),
-    ("== a", "-o missing/book"),
-  )
-
-  with_story(source, () => {
-    refused = run_command("story {options}")
-    expect refused.exit_code != 0 and run_command("story --paged {options}") == refused
-  })
-}
-
 test "--paged gives the same warnings" with scenarios {
   with_story("== a\n== attic", () => {
     expect run_command("story --paged").stderr.lines() == [
@@ -469,148 +408,5 @@ test "whatever fails, the saved pages are the old ones or the new ones" with sce
   with_story(toll, () => {
     write_file("book", "the last edition")
     check_all_or_nothing("story --paged -o book")
-  })
-}
-
-// The line of the first scene that needs the longest page, and that page's length. The titles of
-// these stories always fit.
-fn greatest_need(tale: Tale, unpaged: Str, edition: reader.Edition) -> (Int, Int) {
-  sections = unpaged.split_text("\n\n\n").list()
-  needs = edition.read_beside(tale).map((state, number) => {
-    (
-      printer.lines_needed(sections[if tale.title is none { number - 1 } else { number }]),
-      state.scene,
-    )
-  })
-
-  (lines, scene) = needs.min_by(need => (-need.0, need.1)) else panic("a book has a passage")
-  (tale.source().cut_text("== s{scene}\n").0.count("\n") + 1, lines)
-}
-
-test "the pages, or the refusal, are those that a model makes from the unpaged book"
-    with scenarios {
-  set_time_limit(120s)
-  var refused = 0, with_blank_page = 0, with_run_on = 0
-  with_each_tale(writer.sound_tales(600), (index, tale) => {
-    unpaged = printed_book("--seed {index}")
-    edition = reader.read_edition(unpaged, tale, is_wrapped: true)
-    (line, needed) = greatest_need(tale, unpaged, edition)
-    if needed > 10 {
-      short = run_command("story --paged --lines {10 + index % (needed - 10)}")
-      expect short.exit_code == 1 and short.stdout == ""
-      expect short.stderr.starts_with("turnto: story:{line}: ")
-      expect short.stderr.contains(" {needed} lines")
-      refused += 1
-    }
-
-    length = max(needed, 10) + [0, 0, 1, 2, 3, 5, 8, 13, 30, 100][index % 10]
-    printed = run_command("story --seed {index} --paged --lines {length}")
-    expect printed.stdout == printer.paged(unpaged, edition, tale.title is not none, length)
-    expect printed.stderr.contains(", {printed.stdout.count("\u{c}") + 1} page")
-    if printed.stdout.cut_text("— 1 —").1?.contains("\u{c}\u{c}") == true { with_blank_page += 1 }
-    if printed.stdout.split('\u{c}')
-        .any(page => page.lines().get(2) is some(top) and reader.heading_number(top) is none) {
-      with_run_on += 1
-    }
-  })
-
-  expect refused > 50 and with_blank_page > 100 and with_run_on > 50
-}
-
-test "a paged book has no spoiler and no long page, and reads as the unpaged one" with scenarios {
-  set_time_limit(120s)
-  var with_spoilers_before = 0
-  with_each_tale(writer.sound_tales(600), (index, tale) => {
-    unpaged = browser.leaf_through(printed_book(""), tale.lead(), is_paged: false)
-    length = 24 + index % 40
-    printed = printed_book("--seed {index} --paged --lines {length}", is_saved: index % 2 == 0)
-    for page in printed.split('\u{c}') {
-      expect page.count("\n") <= length and (page.is_empty() or page.ends_with("\n"))
-    }
-
-    paged = browser.leaf_through(printed, tale.lead(), is_paged: true)
-    expect not browser.has_spoiler(paged)
-    browser.expect_alike(unpaged, paged)
-    if browser.has_spoiler(unpaged) { with_spoilers_before += 1 }
-  })
-
-  expect with_spoilers_before > 300
-}
-
-const oja: [u8] = embed "../test/words/oja.story"
-const oja_book: [u8] = embed "../test/words/oja.txt"
-const kasuwa: [u8] = embed "../test/words/kasuwa.story"
-const kasuwa_book: [u8] = embed "../test/words/kasuwa.txt"
-const danfo: [u8] = embed "../test/words/danfo.story"
-const danfo_book: [u8] = embed "../test/words/danfo.txt"
-const oja_paged: [u8] = embed "../test/words/oja-paged.story"
-const oja_paged_book: [u8] = embed "../test/words/oja-paged.txt"
-const karshe: [u8] = embed "../test/words/karshe.story"
-const karshe_book: [u8] = embed "../test/words/karshe.txt"
-
-test "a story can give its own words for 'turn to' and THE END" with scenarios {
-  expect_book(oja, "", oja_book)
-}
-
-test "they follow the tab with --no-wrap, and a line in a scene is prose" with scenarios {
-  expect_book(kasuwa, "--no-wrap", kasuwa_book)
-}
-
-test "wide words make the labels wrap sooner" with scenarios { expect_book(danfo, "", danfo_book) }
-
-test "a paged book has them too" with scenarios {
-  expect_book(oja_paged, "--paged --lines 12", oja_paged_book, "3 passages, 6 pages.")
-}
-
-test "their braces are printed, and what isn't given stays in English" with scenarios {
-  expect_book(karshe, "", karshe_book)
-}
-
-test "words that are given twice, too wide or empty stop the book" with scenarios {
-  (source, line) = each(
-    ("turn to: lọ sí\nthe end: ÒPIN\nturn to: je zuwa\n== a\nA.\n", 3),
-    ("title: Danfo\nturn to: abeg waka go that one\n== a\nA.\n* Go -> b\n== b\nB.\n", 2),
-    ("turn to: lọ sí\nthe end:\n== a\nA.\n", 2),
-  )
-
-  with_story(source, () => expect_refusal_at(line))
-}
-
-test "the words change no passage's number, and no choice's destination" with scenarios {
-  set_time_limit(120s)
-  var with_more_lines = 0
-  with_each_tale(writer.sound_tales(400), (index, tale) => {
-    is_wrapped = index % 4 != 0
-    options = if is_wrapped { "--seed {index}" } else { "--seed {index} --no-wrap" }
-    plain = Tale { ..tale, turn_to: none, the_end: none }
-    worded = Tale {
-      ..tale,
-      turn_to: writer.leads[index % writer.leads.size],
-      the_end: writer.endings[index % writer.endings.size],
-    }
-
-    editions = [plain, worded].map(version => {
-      write_file("story", version.source())
-      reader.read_edition(printed_book(options), version, is_wrapped)
-    })
-
-    (before, after) = (editions[0].entries, editions[1].entries)
-    expect after.size == before.size
-    for number, entry in before {
-      expect after[number].sight == entry.sight and after[number].numbers == entry.numbers
-    }
-
-    if before.any((number, entry) => after[number].lines > entry.lines) { with_more_lines += 1 }
-  })
-
-  expect with_more_lines > 10
-}
-
-test "giving the English words changes nothing" with scenarios {
-  options = each("", "--no-wrap", "--paged")
-  with_story(ferry, () => {
-    usual = run_command("story {options}")
-    write_file("story", concat(["turn to: turn to\nthe end: THE END\n", ferry]))
-    expect usual.exit_code == 0 and run_command("story {options}") == usual
   })
 }

@@ -5,6 +5,7 @@ import /src/main
 import /src/model/tales { Tale }
 
 pub const ferry: [u8] = embed "../../examples/last-ferry.story"
+pub const toll: [u8] = embed "../../test/paged/toll.story"
 
 pub const knock = """
   title: Knock
