@@ -21,7 +21,7 @@ test "the heading stays with the first line of prose, and the choices with the l
   ]
 }
 
-test "so do a plain 'Turn to' and THE END" {
+test "a plain 'Turn to' or THE END stays with the last line of prose" {
   expect cut_up("A\nB", [""]) == [("— 7 —||A", 1), ("B||Turn to 1.", 2)]
   expect cut_up("A\nB", []) == [("— 7 —||A", 1), ("B||THE END", 2)]
 }

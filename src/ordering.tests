@@ -19,6 +19,6 @@ test "a linked passage can come next if its heading would fall overleaf" {
   expect order_of([[1], [1, 1], []], 15) == [0, 2, 1]
 }
 
-test "but not if it would fall on the facing page" {
+test "a linked passage waits if its heading would fall on the facing page" {
   expect order_of([[], [2], [], []], 10) == [0, 1, 3, 2]
 }

@@ -41,7 +41,7 @@ test "a refusal names the first that needs the most, and not the first that does
   expect texts_of(title_of(13) + scenes, 13).size == 6
 }
 
-test "of scenes that have merged, it names the first in the file" {
+test "of scenes that have merged, a refusal names the first in the file" {
   source = "== a\n* Left -> c\n* Right -> b\n{doors("b", 5, "a")}{doors("c", 5, "a")}"
   expect complaint(on_short_pages, source).starts_with("4: 'b' needs a page of 11 lines,")
 }

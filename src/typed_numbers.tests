@@ -19,7 +19,7 @@ test "a number that the writer typed is refused, in a text or a label" {
     == "accepted"
 }
 
-test "so is one that's put together as the story is played, or worded another way" {
+test "a number is refused if it's put together as the story is played, or worded another way" {
   words = each(
     `Turn to {n}.`,
     `{if not x}Turn to{else}Look at{end} 12.`,
@@ -35,14 +35,14 @@ test "so is one that's put together as the story is played, or worded another wa
   expect complaint(check_story, "variable n: 7, 8\n== a\nRain.\n{later}") == "8: {own_number}"
 }
 
-test "so is a paragraph that could be taken for a passage's heading" {
+test "a paragraph that could be taken for a passage's heading is refused" {
   expect complaint(check_story, "== a\nPart one ends.\n\n— 2 —\n\nPart two begins.")
     == "2: {own_heading}"
   expect complaint(check_story, "== a\n—\u{a0}2\u{a0}—") == "2: {own_heading}"
   expect complaint(check_story, "== a\nShe counts — 2 — and stops.\n\n— So —") == "accepted"
 }
 
-test "of several, it's the first in the file that's named, and not the first that's read" {
+test "of several numbers, the first in the file is named, and not the first that's read" {
   expect complaint(check_story, "== a\n-> c\n== b\nTurn to 4.\n== c\nTurn to 5.\n-> b")
     == "4: {own_number}"
 }
@@ -61,18 +61,18 @@ test "a number is refused after the story's own words too, and still after the E
   expect complaint(check_story, "turn to: Lọ\u{a0}Sí\n== a\n* {words} -> a") == "4: {own_number}"
 }
 
-test "even if those words overlap themselves" {
+test "a number is refused after own words that overlap themselves" {
   expect complaint(check_story, "turn to: waka waka\n== a\nKwaka waka waka 12.")
     == "3: {own_number}"
 }
 
-test "but not after other words, or in a story that doesn't give them" {
+test "a number is accepted after words that aren't the story's own for 'turn to'" {
   expect complaint(check_story, "turn to: lọ\n== a\nLọ sí 12. Ọpọlọ 2, ọ̀pọ̀lọ 3. Lo 4. Lọ̀ 5. Lọ.")
     == "accepted"
   expect complaint(check_story, "the end: lọ sí\n== a\nLọ sí 12.") == "accepted"
 }
 
-test "the title and the words themselves can't have one, whichever line comes first" {
+test "the title and a story's own words can't have a number, whichever line comes first" {
   (lines, line) = each(
     ("title: Lọ sí 12\nturn to: lọ sí", 2),
     ("turn to: lọ sí\ntitle: Lọ sí 12", 3),
@@ -86,7 +86,7 @@ test "the title and the words themselves can't have one, whichever line comes fi
   expect complaint(check_story, "the end: — 2 —\n== a") == "2: {own_heading}"
 }
 
-test "unless no reader is shown them" {
+test "a story's own words can have a number if no reader is shown them" {
   expect complaint(check_story, "the end: Now turn to 1\n== a\n-> a\n== attic") == "accepted"
   expect complaint(check_story, "turn to: turn to 5 or\n== a\n== attic\n-> a") == "accepted"
 }

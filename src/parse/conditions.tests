@@ -29,7 +29,7 @@ test "each kind of condition means what it says" {
   expect read_condition(text).holds([trust, note, friend]) == expected
 }
 
-test "a mistake says what was wrong" {
+test "a mistake in a condition says what was wrong" {
   expect complaint(read_condition, "") == "7: expected a variable"
   expect complaint(read_condition, "turst is low") == "7: there's no variable called 'turst'"
   expect complaint(read_condition, "trust is none")

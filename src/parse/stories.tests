@@ -67,7 +67,7 @@ test "a story is the same however its lines end, even if they don't all end alik
   }
 }
 
-test "a mistake in the file as a whole" {
+test "a mistake in the file as a whole has its line and its message" {
   expect complaint(parse, "") == "1: the story has no scenes"
   expect complaint(parse, ['\n', 0xff]) == "2: this line isn't UTF-8"
   expect complaint(parse, "== a\n\u{1b}[2J")
@@ -79,7 +79,7 @@ test "a mistake in the file as a whole" {
   expect complaint(parse, "== the market") == "1: expected nothing more at 'market'"
 }
 
-test "a mistake in a scene" {
+test "a mistake in a scene has its line and its message" {
   (lines, expected) = each(
     ("* Go -> b", "3: there's no scene called 'b'"),
     ("* * *", `3: a choice has to end with '-> scene'. To print a star, write '\*'`),
@@ -175,7 +175,7 @@ test "a near-instruction is refused at its own line, anywhere in any scene, unti
   }
 }
 
-test "a title or a label can have any of them" {
+test "a title or a label can have a near-instruction" {
   words = each("A → B", "A // B", "set x aside", "only if x")
   tale = parse("title: {words}\nvariable x: no, yes\n== a\n* {words} -> a")
   expect tale.title?.text == words and play.view(tale, play.opening(tale)).wording.labels == [words]
@@ -199,13 +199,13 @@ test "any spaces can come between 'turn' and 'to', or 'the' and 'end'" {
     == parse("turn to: lọ\nthe end: ÒPIN\n== a")
 }
 
-test "inside a scene, such lines are prose" {
+test "inside a scene, a 'turn to:' or 'the end:' line is prose" {
   tale = parse("== a\nturn to: lọ sí\nthe end:")
   expect tale.language() == story.english
   expect play.view(tale, play.opening(tale)).wording.text == "turn to: lọ sí the end:"
 }
 
-test "the words can't be empty, too wide or given twice" {
+test "a story's own words can't be empty, too wide or given twice" {
   (name, most) = each(("turn to", 20), ("the end", 64))
   for words in ["o", "ọ̀".repeat(most), "次".repeat(most / 2), "o    {"o".repeat(most - 2)}"] {
     expect complaint(parse, "\n{name}: {words}\n== a") == "accepted"

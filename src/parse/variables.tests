@@ -14,7 +14,7 @@ test "a variable starts at its first value, unless it names another" {
   expect declare("n: {numbers(256)} (starts at 255)").start == 255
 }
 
-test "a mistake says what was wrong" {
+test "a mistake in a variable's declaration says what was wrong" {
   expect complaint(declare, "letter: a") == "1: there's already a variable called 'letter'"
   expect complaint(declare, "end: a") == "1: a variable can't be called 'end'"
   expect complaint(declare, "x: at") == "1: a value can't be called 'at'"
@@ -62,7 +62,7 @@ test "a comma is refused just where it could be part of an amount" {
   }
 }
 
-test "that comes before any other complaint about the list" {
+test "a comma in an amount comes before any other complaint about the list" {
   list = each("0,100,200", "0, 2,000", "1,500, 2,500", "at, 1,500", "₦1,500", "{numbers(257)},999")
   expect complaint(declare, "x: {list}") == split_amount
   expect complaint(declare, "x: 0, 1500 (starts at 1,500)") == "1: 'x' can't be '1', only 0, 1500"
