@@ -54,3 +54,20 @@ test "--lines is from 10 to 200 and needs --paged, which doesn't go with --no-wr
     }
   })
 }
+
+test "the book never overwrites the story, even with --paged" with scenarios {
+  with_story("== a\nOne.\n", () => {
+    expect run_command("story --paged -o ./story")
+      == refusal(2, "the book would overwrite the story")
+    expect read_file("story") == "== a\nOne.\n"
+  })
+}
+
+test "a book that can't be written says so, and leaves the story as it was" with scenarios {
+  with_story("== a\nOne.\n", () => {
+    refused = run_command("story -o missing/book")
+    expect refused.exit_code == 3 and refused.stdout == ""
+    expect refused.stderr.starts_with("turnto: can't write the book")
+    expect read_file("story") == "== a\nOne.\n" and read_file("missing/book") is none
+  })
+}

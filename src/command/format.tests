@@ -86,3 +86,26 @@ test "the hint for an unknown line above the first scene lists 'turn to:' and 't
     expect hint.contains("'turn to:'") and hint.contains("'the end:'")
   })
 }
+
+test "a '//' in the title is printed, and a soft return ends a comment" with scenarios {
+  lines = [
+    "\u{feff}title: Odò // draft",
+    "turn   to: lọ sí",
+    "variable coins: 0, 1, 2 (starts at 1)",
+    "== a",
+    "// a note\u{2028}"
+      + `You have {if coins is 0}nothing{else if coins is at most 1}a coin{else}{coins} coins{end}.`,
+    "",
+    `\* \{so\} -\> on`,
+    "\u{200e}* Go -> b",
+    "== b",
+    "Two.",
+  ]
+
+  expect_book(
+    lines.join("\r\n") + "\r\n",
+    "--no-wrap",
+    "Odò // draft\n\n\n— 1 —\n\nYou have a coin.\n\n* \{so} -> on\n\nGo\tlọ sí 2\n\n\n"
+      + "— 2 —\n\nTwo.\n\nTHE END\n\n\n",
+  )
+}

@@ -3,7 +3,7 @@ import server/scenarios { run_command }
 import /src/model/accounts
 import /src/model/reader
 import /src/model/writer
-import ./helpers { ferry, knock, knock_book, with_each_tale, with_story }
+import ./helpers { ferry, knock, knock_book, printed_book, with_each_tale, with_story }
 
 fn pages(lines: Int) -> Text { (F64(lines) / 40.0).to_fixed(1) }
 
@@ -93,6 +93,58 @@ test "--paged gives the same warnings" with scenarios {
     expect run_command("story --paged").stderr.lines() == [
       "warning: story:2: no reader can reach 'attic'",
       "2 scenes, 1 situation, 1 passage, 1 page.",
+    ]
+  })
+}
+
+test "a loop with no way out gets a warning, and its scenes still merge" with scenarios {
+  gate = "== gate\nA gate.\n* Left -> east\n* Right -> west\n"
+  with_story("{gate}== east\nRain.\n-> west\n== west\nRain.\n-> east\n", () => {
+    expect printed_book("--no-wrap")
+      == "— 1 —\n\nA gate.\n\nLeft\tturn to 2\nRight\tturn to 2\n\n\n"
+        + "— 2 —\n\nRain.\n\nTurn to 2.\n\n\n"
+    expect run_command("story").stderr
+      .contains("warning: story:5: a reader can be left in 'east' with no way to an ending")
+  })
+}
+
+test "a choice that's never on offer and its scene get warnings, and are left out" with scenarios {
+  hall = "== hall\nA hall.\n* Unlock the attic -> attic\n    only if key\n* Leave -> yard\n"
+  with_story("variable key: no, yes\n{hall}== attic\nDust.\n== yard\nSun.\n", () => {
+    expect printed_book("--no-wrap")
+      == "— 1 —\n\nA hall.\n\nLeave\tturn to 2\n\n\n— 2 —\n\nSun.\n\nTHE END\n\n\n"
+    expect run_command("story").stderr.lines()[..2] == [
+      "warning: story:4: this choice is never on offer",
+      "warning: story:7: no reader can reach 'attic'",
+    ]
+  })
+}
+
+test "of two variables that are set together, the report charges the first declared"
+    with scenarios {
+  source = """
+    variable hat: no, yes
+    variable coat: no, yes
+    == stall
+    A stall.
+    * Walk on -> road
+    * Buy both -> road
+        set coat to yes
+        set hat to yes
+    == road
+    Road.
+    -> home
+    == home
+    Coat \{coat}, hat \{hat}.
+    """
+
+  with_story(source, () => {
+    saved = run_command("story -o book")
+    expect saved.exit_code == 0 and saved.stdout == ""
+    expect saved.stderr.lines()[2..] == [
+      "Variable  Extra pages  Extra passages  Most copied scene",
+      "hat               0.3               2  road",
+      "coat              0.0               0  -",
     ]
   })
 }

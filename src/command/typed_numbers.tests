@@ -1,5 +1,5 @@
 // Passage numbers that the writer typed. src/typed_numbers.tests has the wordings that count.
-import server/scenarios { write_file }
+import server/scenarios { run_command, write_file }
 import /src/model/numbers
 import /src/model/reader
 import /src/model/writer
@@ -43,4 +43,18 @@ test "a story is refused exactly when a reader could be shown a typed number" wi
   })
 
   expect refused > 100 and hidden > 100
+}
+
+test "an English number in the title is named before a mistake below it" with scenarios {
+  with_story("title: Turn to 12\n== a\nOne.\n* Go -> nowhere\n", () => {
+    expect_refusal_at(1)
+    expect run_command("story").stderr.contains("the title says to turn to a number")
+  })
+}
+
+test "a number after own words in the title is named before one below it" with scenarios {
+  with_story("title: Lọ sí 12\nturn to: lọ sí\n== a\nOne.\n\n— 2 —\n", () => {
+    expect_refusal_at(1)
+    expect run_command("story").stderr.contains("this line says to turn to a number")
+  })
 }
