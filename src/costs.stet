@@ -13,30 +13,30 @@ data Copies { deciding: List<Size>, passages: Map<List<Value>, Size> }
 // `passage_of` has each situation's passage, and `lines` has each passage's length. The dearest
 // variable comes first.
 pub fn variable_costs(
-  tale: Story,
+  story: Story,
   situations: [Situation],
   passage_of: [Size],
   lines: [Size],
 ) -> List<Cost> {
-  claim is_ranking(result, tale, lines.sum())
+  claim is_ranking(result, story, lines.sum())
 
-  var scenes = copies_by_scene(tale, situations, passage_of)
+  var scenes = copies_by_scene(story, situations, passage_of)
   for edit copies in scenes { copies.drop_needless_variables() }
-  var costs = List.filled_by(tale.variables.size, variable => {
+  var costs = List.filled_by(story.variables.size, variable => {
     var sets = UnionFind()
-    cost_of(tale, variable, scenes, lines, edit sets)
+    cost_of(story, variable, scenes, lines, edit sets)
   })
 
   // Copies that differ by several variables at once may not be charged yet. So the variables are
   // also forgotten one after another, from the last, which leaves one copy of each scene.
   var sets = UnionFind(), saved = 0
-  for variable in reverse 0..tale.variables.size {
-    invariant saved >= 0 and costs.size == tale.variables.size
+  for variable in reverse 0..story.variables.size {
+    invariant saved >= 0 and costs.size == story.variables.size
     invariant every at, cost in costs {
-      cost.variable == tale.variables[at].name and 0 <= cost.lines <= lines.sum()
+      cost.variable == story.variables[at].name and 0 <= cost.lines <= lines.sum()
     }
 
-    so_far = cost_of(tale, variable, scenes, lines, edit sets)
+    so_far = cost_of(story, variable, scenes, lines, edit sets)
     in_turn = Cost { ..so_far, lines: so_far.lines - saved }
     if in_turn.lines > costs[variable].lines { costs[variable] = in_turn }
     saved = so_far.lines
@@ -49,9 +49,9 @@ pub fn variable_costs(
 
 // Every variable is listed, the dearest first, and none costs less than nothing or more than the
 // book.
-pub spec fn is_ranking(costs: [Cost], tale: Story, book_lines: Int) -> Bool {
-  costs.size == tale.variables.size
-    and (every variable in tale.variables {
+pub spec fn is_ranking(costs: [Cost], story: Story, book_lines: Int) -> Bool {
+  costs.size == story.variables.size
+    and (every variable in story.variables {
       any cost in costs { cost.variable == variable.name }
     })
     and (every at in 1..costs.size { costs[at - 1].lines >= costs[at].lines })
@@ -61,13 +61,13 @@ pub spec fn is_ranking(costs: [Cost], tale: Story, book_lines: Int) -> Bool {
 // Joins the sets of copies that differ only by the variable. The lines are those of all but the
 // longest passage in each set, including any that were joined before.
 fn cost_of(
-  tale: Story,
+  story: Story,
   variable: Size,
   scenes: [Copies],
   lines: [Size],
   edit sets: UnionFind,
 ) -> Cost {
-  claim tale.variables.get(variable)?.name == result.variable
+  claim story.variables.get(variable)?.name == result.variable
   claim 0 <= result.lines <= lines.sum()
   claim result.passages >= 0 and (result.worst_scene is none) == (result.passages == 0)
 
@@ -78,7 +78,7 @@ fn cost_of(
     if not copies.deciding.has(variable) { continue }
     joined = copies.join_across(variable, edit sets)
     passages += joined
-    if joined > most { (most, worst_scene) = (joined, tale.scenes[scene].name) }
+    if joined > most { (most, worst_scene) = (joined, story.scenes[scene].name) }
   }
 
   var longest = List.filled(lines.size, 0)
@@ -90,7 +90,7 @@ fn cost_of(
   }
 
   Cost {
-    variable: tale.variables[variable].name,
+    variable: story.variables[variable].name,
     passages,
     lines: lines.sum() - longest.sum(),
     worst_scene,
@@ -146,20 +146,20 @@ fn forgetting(take values: List<Value>, variable: Size) -> List<Value> {
 // A variable that can't be consulted again is left out, or it could be charged for one that moves
 // with it. So is one that always has the same value in the scene. A long story has hundreds that it
 // hasn't got to yet, and finding each needless would take a pass over all of the scene's copies.
-fn copies_by_scene(tale: Story, situations: [Situation], passage_of: [Size]) -> List<Copies> {
-  var scenes = List.filled(tale.scenes.size, Copies { deciding: [], passages: Map() })
-  for variable, by_scene in needs.where_consulted(tale) {
+fn copies_by_scene(story: Story, situations: [Situation], passage_of: [Size]) -> List<Copies> {
+  var scenes = List.filled(story.scenes.size, Copies { deciding: [], passages: Map() })
+  for variable, by_scene in needs.where_consulted(story) {
     for scene, is_live in by_scene {
       if is_live { scenes[scene].deciding.push(variable) }
     }
   }
 
-  var visits = List.filled(tale.scenes.size, List<Size>())
+  var visits = List.filled(story.scenes.size, List<Size>())
   for position, situation in situations { visits[situation.scene].push(position) }
   for scene, edit copies in scenes {
     copies.deciding.retain(variable => varies(variable, situations, visits[scene]))
     for position in visits[scene] {
-      var values = List.filled(tale.variables.size, Value(0))
+      var values = List.filled(story.variables.size, Value(0))
       for variable in copies.deciding { values[variable] = situations[position].values[variable] }
       copies.passages.put(values, passage_of[position])
     }

@@ -3,11 +3,12 @@ import ./layout
 import ./merge
 import ./model/writer
 import ./parse/stories
+import ./story { english }
 
 // Each variable's passages and lines, in a story that has the variables a and b.
 fn costs_in(scenes: Str) -> List<Text> {
-  tale = stories.parse("variable a: no, yes\nvariable b: no, yes\n{scenes}")
-  compile.compile(tale, 100, 1).costs.map(cost => "{cost.variable} {cost.passages} {cost.lines}")
+  story = stories.parse("variable a: no, yes\nvariable b: no, yes\n{scenes}")
+  compile.compile(story, 100, 1).costs.map(cost => "{cost.variable} {cost.passages} {cost.lines}")
 }
 
 // A scene that lets the reader set some variables, or leave them.
@@ -80,16 +81,16 @@ test "a variable that's needed only because it's raised isn't charged for one th
 
 // These hold whatever rule shares the cost out, so they can catch a mistake that the model repeats.
 test "a copied scene is always charged for, and never to a variable that doesn't change" {
-  for model in writer.sound_tales(300) {
-    tale = stories.parse(model.source())
-    made = compile.compile(tale, 1000, 1)
+  for tale in writer.sound_tales(300) {
+    story = stories.parse(tale.source())
+    made = compile.compile(story, 1000, 1)
     situations = made.explored.situations
     passage_of = merge.merge(made.explored.draft).moved_to
     copies = Set.of(List.filled_by(situations.size, at => (situations[at].scene, passage_of[at])))
     has_copies = copies.size > Set.of(situations.map(situation => situation.scene)).size
     expect made.costs.any(cost => cost.lines > 0) == has_copies
-    for at, variable in tale.variables {
-      if model.distances().all((state, _) => state.values[at] == variable.start) {
+    for at, variable in story.variables {
+      if tale.distances().all((state, _) => state.values[at] == variable.start) {
         expect made.costs.has(Cost {
           variable: variable.name,
           passages: 0,
@@ -104,9 +105,9 @@ test "a copied scene is always charged for, and never to a variable that doesn't
 // Scenes that share a passage are left out, so that each copy belongs to just one scene.
 test "between them, the variables are charged for all but the longest copy of every scene" {
   var with_copies = 0
-  for model in writer.sound_tales(1000) {
-    tale = stories.parse(model.source())
-    made = compile.compile(tale, 1000, 1)
+  for tale in writer.sound_tales(1000) {
+    story = stories.parse(tale.source())
+    made = compile.compile(story, 1000, 1)
     merged = merge.merge(made.explored.draft)
     var copies = Map<Size, Set<Size>>()
     for at, situation in made.explored.situations {
@@ -116,8 +117,7 @@ test "between them, the variables are charged for all but the longest copy of ev
     var extra_lines = 0
     for scene, own in copies {
       if copies.any((other, theirs) => other != scene and theirs.has_any(own)) { continue }
-      lengths =
-        own.keys().map(at => layout.line_count(merged.book.passages[at], story.english)).sorted()
+      lengths = own.keys().map(at => layout.line_count(merged.book.passages[at], english)).sorted()
       extra_lines += lengths[..lengths.size - 1].sum()
     }
 

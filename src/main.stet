@@ -106,25 +106,25 @@ fn run(options: Options) {
   // A story that's refused doesn't get part of a book.
   claim before io.save_or_print(_, _) { compile.compile returned _ }
 
-  tale = stories.parse(read_story(options))
-  compiled = compile.compile(tale, options.limit, options.seed)
-  typed_numbers.check(tale, compiled.explored, compiled.book)
+  story = stories.parse(read_story(options))
+  compiled = compile.compile(story, options.limit, options.seed)
+  typed_numbers.check(story, compiled.explored, compiled.book)
   page_length = options.lines else layout.lines_per_page
   var page_count: Int? = none
   if options.paged {
-    edition = paging.paginate(tale, compiled, page_length)
+    edition = paging.paginate(story, compiled, page_length)
     write_pages(edition.printed_pages(), options)
     page_count = edition.page_count()
   } else {
     style: layout.Style = if options.no_wrap { :unwrapped } else { :wrapped }
-    write_book(tale.title?.text, compiled.book, style, tale.language(), options)
+    write_book(story.title?.text, compiled.book, style, story.language(), options)
   }
 
-  for warning in warnings.find(tale, compiled.explored) {
+  for warning in warnings.find(story, compiled.explored) {
     io.print_error("warning: {report.mistake_text(options.story.path().display(), warning)}")
   }
 
-  io.print_error(report.summary(tale, compiled, page_length, page_count))
+  io.print_error(report.summary(story, compiled, page_length, page_count))
 }
 
 fn read_story(options: Options) -> List<u8> {

@@ -13,7 +13,7 @@ import ./story { Mistake, Story }
 // `front` has the text of the pages before the passages, which are numbered as in `book`.
 pub data Edition { front: List<Text>, book: Book, pages: List<Page> }
 
-pub fn paginate(tale: Story, compiled: Compiled, length: pages.Length) -> Edition {
+pub fn paginate(story: Story, compiled: Compiled, length: pages.Length) -> Edition {
   // Any sequence of choices reads as it did, and there's still no passage to spare.
   claim if succeeds {
     every route: Route {
@@ -31,7 +31,7 @@ pub fn paginate(tale: Story, compiled: Compiled, length: pages.Length) -> Editio
 
   // The pages have the title, and then every passage whole, once and in order.
   claim if succeeds {
-    match tale.title {
+    match story.title {
       some(title) => result.front == [layout.title_page(title.text), ""]
       none => result.front.size == 0
     }
@@ -39,7 +39,7 @@ pub fn paginate(tale: Story, compiled: Compiled, length: pages.Length) -> Editio
 
   claim if succeeds {
     pages.all_blocks(result.pages)
-      == pages.blocks_of(result.book.passages, result.book.passages.size, tale.language())
+      == pages.blocks_of(result.book.passages, result.book.passages.size, story.language())
   }
 
   // No page has too many lines, as it's printed.
@@ -47,8 +47,8 @@ pub fn paginate(tale: Story, compiled: Compiled, length: pages.Length) -> Editio
     every text in result.printed_pages() { pages.line_count(text.bytes) <= length }
   }
 
-  language = tale.language()
-  front: List<Text> = if tale.title is some(title) {
+  language = story.language()
+  front: List<Text> = if story.title is some(title) {
     [layout.title_page(title.text), ""]
   } else {
     []
@@ -60,7 +60,7 @@ pub fn paginate(tale: Story, compiled: Compiled, length: pages.Length) -> Editio
     ordered = shuffle.reorder(compiled.book, order)
     Edition { front, pages: pages.set(ordered.passages, length, language), book: ordered }
   } catch TooTall(_) {
-    fail refusal(tale, compiled.explored)
+    fail refusal(story, compiled.explored)
   }
 }
 
@@ -93,15 +93,15 @@ spec fn printed_page(edition: Edition, index: Int) -> [u8] {
 data Need { lines: Int, line: Int, name: Text }
 
 // Names the first title or scene that needs the longest page.
-fn refusal(tale: Story, explored: Exploration) -> Mistake {
+fn refusal(story: Story, explored: Exploration) -> Mistake {
   var needs = List<Need>()
-  if tale.title is some(title) {
+  if story.title is some(title) {
     lines = layout.height(layout.title_page(title.text))
     needs.push(Need { lines, line: title.line, name: "the title" })
   }
 
-  for scene, lines in lines_by_scene(tale, explored) {
-    needs.push(Need { lines, line: tale.scenes[scene].line, name: "'{tale.scenes[scene].name}'" })
+  for scene, lines in lines_by_scene(story, explored) {
+    needs.push(Need { lines, line: story.scenes[scene].line, name: "'{story.scenes[scene].name}'" })
   }
 
   most = needs.min_by(need => (-need.lines, need.line)) else panic("a story has a scene")
@@ -118,9 +118,9 @@ fn refusal(tale: Story, explored: Exploration) -> Mistake {
 }
 
 // This goes by the draft, since a passage of the book can stand for several scenes.
-fn lines_by_scene(tale: Story, explored: Exploration) -> List<Int> {
-  language = tale.language()
-  var by_scene = List.filled(tale.scenes.size, 0), by_wording = Map<Frozen<Wording>, Int>()
+fn lines_by_scene(story: Story, explored: Exploration) -> List<Int> {
+  language = story.language()
+  var by_scene = List.filled(story.scenes.size, 0), by_wording = Map<Frozen<Wording>, Int>()
   for position, passage in explored.draft.passages {
     lines = by_wording.get_or_insert_by(passage.wording, () => {
       blocks.cut(passage, position, language).map(pages.lines_needed).max()

@@ -2,8 +2,8 @@ import ./helpers { complaint }
 import ./parse/stories
 
 fn texts_of(source: Str, length: pages.Length) -> List<Text> {
-  tale = stories.parse(source)
-  edition = paginate(tale, compile.compile(tale, 100, 1), length)
+  story = stories.parse(source)
+  edition = paginate(story, compile.compile(story, 100, 1), length)
   List.filled_by(edition.page_count(), index => edition.page_text(index))
 }
 

@@ -94,17 +94,17 @@ fn situation_of(state: State) -> Situation {
 test "random stories are parsed and played as a plain model plays them" {
   var complaints = Set<Text>()
   for seed in 0..300 {
-    model = writer.random_tale(seed)
-    story = stories.parse(model.source())
-    expect opening(story) == situation_of(model.start())
-    for state, _ in model.distances() {
+    tale = writer.random_tale(seed)
+    story = stories.parse(tale.source())
+    expect opening(story) == situation_of(tale.start())
+    for state, _ in tale.distances() {
       shown = view(story, situation_of(state)) catch Mistake(mistake) {
-        expect model.play(state) is none
+        expect tale.play(state) is none
         complaints.add(mistake.message)
         continue
       }
 
-      turn = model.play(state) else panic("story {seed} has a mistake that wasn't noticed")
+      turn = tale.play(state) else panic("story {seed} has a mistake that wasn't noticed")
       expect shown.wording.text == turn.sight.paragraphs.join("\n")
       expect shown.wording.labels == turn.sight.labels
       expect shown.next == turn.next.map(situation_of)

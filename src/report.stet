@@ -6,8 +6,8 @@ import ./explore { Stuck, TooManySituations }
 import ./story { Mistake, Story }
 
 // `page_count` is none unless the book was set in pages.
-pub fn summary(tale: Story, compiled: Compiled, page_length: Int, page_count: Int?) -> Text {
-  scenes = tale.scenes.size.with_noun("scene", "scenes")
+pub fn summary(story: Story, compiled: Compiled, page_length: Int, page_count: Int?) -> Text {
+  scenes = story.scenes.size.with_noun("scene", "scenes")
   situations = compiled.explored.situations.size.with_noun("situation", "situations")
   passages = compiled.book.passages.size.with_noun("passage", "passages")
   extent = match page_count {

@@ -14,21 +14,21 @@ const own_heading = "a paragraph here looks like a passage's number. Reword it, 
 const number_in_phrase = "this line says to turn to a number. Reword it, or spell the number out"
 
 // Fails with the first in the story's file.
-pub fn check(tale: Story, explored: Exploration, finished: Book) {
-  found = misleading_phrases(tale, finished) + stray_numbers(tale, explored, finished)
+pub fn check(story: Story, explored: Exploration, finished: Book) {
+  found = misleading_phrases(story, finished) + stray_numbers(story, explored, finished)
   if found.min_by(mistake => mistake.line) is some(first) { fail first }
 }
 
 // The title and the story's own words, if the book has them.
-fn misleading_phrases(tale: Story, finished: Book) -> List<Mistake> {
+fn misleading_phrases(story: Story, finished: Book) -> List<Mistake> {
   var printed = List<Phrase>(), found = List<Mistake>()
-  if tale.title is some(title) { printed.push(title) }
-  if tale.turn_to is some(words)
+  if story.title is some(title) { printed.push(title) }
+  if story.turn_to is some(words)
       and finished.passages.any(passage => not passage.targets.is_empty()) {
     printed.push(words)
   }
 
-  if tale.the_end is some(words) and finished.passages.any(passage => passage.targets.is_empty()) {
+  if story.the_end is some(words) and finished.passages.any(passage => passage.targets.is_empty()) {
     printed.push(words)
     if has_heading(words.text) {
       found.push(Mistake { line: words.line, message: own_heading })
@@ -36,7 +36,7 @@ fn misleading_phrases(tale: Story, finished: Book) -> List<Mistake> {
   }
 
   for phrase in printed {
-    if has_direction(phrase.text, tale.turn_to) {
+    if has_direction(phrase.text, story.turn_to) {
       found.push(Mistake { line: phrase.line, message: number_in_phrase })
     }
   }
@@ -46,12 +46,12 @@ fn misleading_phrases(tale: Story, finished: Book) -> List<Mistake> {
 
 // It looks at what's printed, since a number can be put together from several pieces. The draft can
 // be far longer than the book, and is only searched for where something came from.
-fn stray_numbers(tale: Story, explored: Exploration, finished: Book) -> List<Mistake> {
-  suspects = misleading_texts(finished, tale.turn_to)
+fn stray_numbers(story: Story, explored: Exploration, finished: Book) -> List<Mistake> {
+  suspects = misleading_texts(finished, story.turn_to)
   if suspects.is_empty() { return [] }
   var found = Set<Mistake>()
   for position, situation in explored.situations {
-    scene = tale.scenes[situation.scene]
+    scene = story.scenes[situation.scene]
     wording = explored.draft.passages[position].wording
     if suspects.get(wording.text) is some(message) {
       found.add(Mistake { line: scene.line, message })

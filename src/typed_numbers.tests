@@ -4,9 +4,9 @@ import ./model/marks
 import ./parse/stories
 
 fn check_story(source: Str) {
-  tale = stories.parse("variable x: no, yes\n{source}")
-  made = compile.compile(tale, 100, 1)
-  check(tale, made.explored, made.book)
+  story = stories.parse("variable x: no, yes\n{source}")
+  made = compile.compile(story, 100, 1)
+  check(story, made.explored, made.book)
 }
 
 test "a number that the writer typed is refused, in a text or a label" {

@@ -4,12 +4,12 @@ import ./explore { Exploration }
 import ./story { Mistake, Story }
 
 // They come in the order of the story's lines.
-pub fn find(tale: Story, explored: Exploration) -> List<Mistake> {
-  var visits = List.filled(tale.scenes.size, List<Size>())
+pub fn find(story: Story, explored: Exploration) -> List<Mistake> {
+  var visits = List.filled(story.scenes.size, List<Size>())
   for position, situation in explored.situations { visits[situation.scene].push(position) }
   can_end = can_reach_an_ending(explored)
   var found = List<Mistake>()
-  for index, scene in tale.scenes {
+  for index, scene in story.scenes {
     if visits[index].is_empty() {
       found.push(Mistake { line: scene.line, message: "no reader can reach '{scene.name}'" })
       continue

@@ -4,9 +4,9 @@ import ./model/writer
 import ./parse/stories
 
 fn warnings_for(source: Str) -> List<Text> {
-  tale = stories.parse("variable x: no, yes\n{source}")
-  made = compile.compile(tale, 100, 1)
-  find(tale, made.explored).map(warning => "{warning.line}: {warning.message}")
+  story = stories.parse("variable x: no, yes\n{source}")
+  made = compile.compile(story, 100, 1)
+  find(story, made.explored).map(warning => "{warning.line}: {warning.message}")
 }
 
 test "a loop with a way out is fine" {
@@ -23,11 +23,11 @@ test "a loop that only some readers can't leave is found" {
     == ["2: a reader can be left in 'a' with no way to an ending"]
 }
 
-fn can_end(model: Tale, start: State) -> Bool {
+fn can_end(tale: Tale, start: State) -> Bool {
   var seen = Set<State>(), waiting: List<State> = [start]
   while waiting.pop() is some(state) {
     if not seen.add(state) { continue }
-    turn = model.play(state) else panic("the story is sound")
+    turn = tale.play(state) else panic("the story is sound")
     if turn.next.is_empty() { return true }
     waiting.extend(turn.next)
   }
@@ -35,22 +35,22 @@ fn can_end(model: Tale, start: State) -> Bool {
   false
 }
 
-fn model_warnings(model: Tale) -> List<Text> {
-  reached = model.distances().keys()
+fn model_warnings(tale: Tale) -> List<Text> {
+  reached = tale.distances().keys()
   var messages = List<Text>()
-  for number, scene in model.scenes {
+  for number, scene in tale.scenes {
     there = reached.filter(state => state.scene == number)
     if there.is_empty() {
       messages.push("no reader can reach 's{number}'")
       continue
     }
 
-    if not there.all(state => can_end(model, state)) {
+    if not there.all(state => can_end(tale, state)) {
       messages.push("a reader can be left in 's{number}' with no way to an ending")
     }
 
     for choice in scene.choices {
-      if there.all(state => not model.allows(choice.gate, state.values)) {
+      if there.all(state => not tale.allows(choice.gate, state.values)) {
         messages.push("this choice is never on offer")
       }
     }
@@ -60,9 +60,9 @@ fn model_warnings(model: Tale) -> List<Text> {
 }
 
 test "random stories get just the warnings that a plain model gives" {
-  for model in writer.sound_tales(300) {
-    tale = stories.parse(model.source())
-    made = compile.compile(tale, 1000, 1)
-    expect find(tale, made.explored).map(warning => warning.message) == model_warnings(model)
+  for tale in writer.sound_tales(300) {
+    story = stories.parse(tale.source())
+    made = compile.compile(story, 1000, 1)
+    expect find(story, made.explored).map(warning => warning.message) == model_warnings(tale)
   }
 }

@@ -8,8 +8,8 @@ fn shown(source: Str, coins: Value = 0) -> Text {
   var lines = List<Line>()
   for index, text in source.lines() { lines.push(Line { number: index + 1, text }) }
   pieces = parse(lines, declared) catch Mistake(e) { return "{e.line}: {e.message}" }
-  tale = Story { variables: declared, scenes: [Scene { line: 1, name: "a", text: pieces }] }
-  play.view(tale, Situation { scene: 0, values: [coins] }).wording.text
+  story = Story { variables: declared, scenes: [Scene { line: 1, name: "a", text: pieces }] }
+  play.view(story, Situation { scene: 0, values: [coins] }).wording.text
 }
 
 test "branches can be chained and nested" {

@@ -15,7 +15,7 @@ const max_the_end_columns = 64
 type Section { heading: Line, lines: List<Line> = [] }
 
 pub fn parse(file: [u8]) -> Story {
-  var tale = Story { variables: [], scenes: [] }, sections = List<Section>()
+  var story = Story { variables: [], scenes: [] }, sections = List<Section>()
   var scene_names = Set<Text>()
   for line in read_lines(file) {
     if line.text.starts_with("==") {
@@ -25,14 +25,14 @@ pub fn parse(file: [u8]) -> Story {
     } else if edit sections.last() is some(section) {
       section.lines.push(line)
     } else if not line.text.is_empty() {
-      add_declaration(edit tale, line)
+      add_declaration(edit story, line)
     }
   }
 
   if sections.is_empty() { fail Mistake { line: 1, message: "the story has no scenes" } }
-  names = Names { variables: tale.variables, scenes: scene_names }
-  tale.scenes = sections.map(section => scenes.parse(section.heading, section.lines, names))
-  tale
+  names = Names { variables: story.variables, scenes: scene_names }
+  story.scenes = sections.map(section => scenes.parse(section.heading, section.lines, names))
+  story
 }
 
 // Leaves out comments.
@@ -94,21 +94,21 @@ fn parse_heading(line: Line) -> Text {
   name
 }
 
-fn add_declaration(edit tale: Story, line: Line) {
+fn add_declaration(edit story: Story, line: Line) {
   var tokens = line.tokens()
   if tokens.eat_word("variable") {
-    tale.variables.push(variables.parse(edit tokens, tale.variables))
+    story.variables.push(variables.parse(edit tokens, story.variables))
   } else if line.text.strip_prefix("title:") is some(title) {
-    if tale.title is not none { fail line.mistake("the story already has a title") }
+    if story.title is not none { fail line.mistake("the story already has a title") }
     if typed_numbers.has_direction(title, own_words: none) {
       fail line.mistake("the title says to turn to a number. Reword it, or spell the number out")
     }
 
-    tale.title = Phrase { line: line.number, text: spacing.tidy(title) }
+    story.title = Phrase { line: line.number, text: spacing.tidy(title) }
   } else if declares(line, "turn to") {
-    tale.turn_to = parse_own_words(line, "turn to", tale.turn_to, max_turn_to_columns)
+    story.turn_to = parse_own_words(line, "turn to", story.turn_to, max_turn_to_columns)
   } else if declares(line, "the end") {
-    tale.the_end = parse_own_words(line, "the end", tale.the_end, max_the_end_columns)
+    story.the_end = parse_own_words(line, "the end", story.the_end, max_the_end_columns)
   } else {
     fail line.mistake(
       "expected 'title:', 'turn to:', 'the end:', 'variable' or a scene's heading, such as '== market'"

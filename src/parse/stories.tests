@@ -3,6 +3,7 @@ import /src/helpers { complaint }
 import /src/model/marks
 import /src/model/writer
 import /src/play { Situation, View, Wording }
+import /src/story { english }
 
 const sample = """
   title: The Toll
@@ -29,17 +30,17 @@ const sample = """
   """
 
 test "reads a story that has every kind of line" {
-  tale = parse(sample)
-  expect tale.title?.text == "The Toll"
-  expect tale.scenes.map(scene => scene.name) == ["bridge", "town", "home"]
-  expect play.view(tale, play.opening(tale)) == View {
+  story = parse(sample)
+  expect story.title?.text == "The Toll"
+  expect story.scenes.map(scene => scene.name) == ["bridge", "town", "home"]
+  expect play.view(story, play.opening(story)) == View {
     wording: Wording { text: "A guard holds out his hand.", labels: ["Pay 1", "Swim"] },
     next: [Situation { scene: 1, values: [0, 0] }, Situation { scene: 0, values: [2, 1] }],
   }
 
-  expect play.view(tale, Situation { scene: 0, values: [0, 1] }).next
+  expect play.view(story, Situation { scene: 0, values: [0, 1] }).next
     == [Situation { scene: 0, values: [0, 1] }]
-  expect play.view(tale, Situation { scene: 1, values: [0, 0] }).wording.labels == [""]
+  expect play.view(story, Situation { scene: 1, values: [0, 0] }).wording.labels == [""]
 }
 
 test "it doesn't matter how an editor encodes lines, indents and accents" {
@@ -48,8 +49,8 @@ test "it doesn't matter how an editor encodes lines, indents and accents" {
 }
 
 test "a comment ends at a soft return, and doesn't hide the choice below it" {
-  tale = parse("== a\n* Go -> b\n// She may wait.\u{2028}* Stay -> a\n== b")
-  expect tale.scenes[0].choices.size == 2
+  story = parse("== a\n* Go -> b\n// She may wait.\u{2028}* Stay -> a\n== b")
+  expect story.scenes[0].choices.size == 2
 }
 
 // These are all the ways that Unicode has to force a new line.
@@ -158,9 +159,9 @@ fn places_for_prose(lines: [Str]) -> List<Int> {
 test "a near-instruction is refused at its own line, anywhere in any scene, until it's escaped" {
   set_time_limit(120s)
   for seed in 0..60 {
-    model = writer.random_tale(seed)
-    variable = model.variables[seed % model.variables.size]
-    source = model.source()
+    tale = writer.random_tale(seed)
+    variable = tale.variables[seed % tale.variables.size]
+    source = tale.source()
     lines = source.lines()
     for at in places_for_prose(lines) {
       template = "{lines[..at].join("\n")}\nLINE\n{lines[at..].join("\n")}"
@@ -177,8 +178,9 @@ test "a near-instruction is refused at its own line, anywhere in any scene, unti
 
 test "a title or a label can have a near-instruction" {
   words = each("A → B", "A // B", "set x aside", "only if x")
-  tale = parse("title: {words}\nvariable x: no, yes\n== a\n* {words} -> a")
-  expect tale.title?.text == words and play.view(tale, play.opening(tale)).wording.labels == [words]
+  story = parse("title: {words}\nvariable x: no, yes\n== a\n* {words} -> a")
+  expect story.title?.text == words
+    and play.view(story, play.opening(story)).wording.labels == [words]
 }
 
 test "a story's own words are read as a title is, in any order with the rest" {
@@ -189,8 +191,8 @@ test "a story's own words are read as a title is, in any order with the rest" {
     "variable x: no",
   ]
   first = each(0..4)
-  tale = parse("{(lines[first..] + lines[..first]).join("\n")}\n== a")
-  expect tale.turn_to?.text == "l\u{1ecd} sí" and tale.the_end?.text == `{Ò} \PIN: //`
+  story = parse("{(lines[first..] + lines[..first]).join("\n")}\n== a")
+  expect story.turn_to?.text == "l\u{1ecd} sí" and story.the_end?.text == `{Ò} \PIN: //`
 }
 
 test "any spaces can come between 'turn' and 'to', or 'the' and 'end'" {
@@ -200,9 +202,9 @@ test "any spaces can come between 'turn' and 'to', or 'the' and 'end'" {
 }
 
 test "inside a scene, a 'turn to:' or 'the end:' line is prose" {
-  tale = parse("== a\nturn to: lọ sí\nthe end:")
-  expect tale.language() == story.english
-  expect play.view(tale, play.opening(tale)).wording.text == "turn to: lọ sí the end:"
+  story = parse("== a\nturn to: lọ sí\nthe end:")
+  expect story.language() == english
+  expect play.view(story, play.opening(story)).wording.text == "turn to: lọ sí the end:"
 }
 
 test "a story's own words can't be empty, too wide or given twice" {
@@ -312,9 +314,9 @@ test "invisible characters before a line don't change whether it's refused, or h
   samples = marks.samples()
   var rng = random.new(1), refused = 0, accepted = 0
   for seed in 0..60 {
-    model = writer.random_tale(seed)
-    variable = model.variables[0]
-    source = model.source()
+    tale = writer.random_tale(seed)
+    variable = tale.variables[0]
+    source = tale.source()
     lines = source.lines()
     for pattern in other_lines + near_instructions + plain_prose {
       line = pattern.replace("NAME", variable.name).replace("VALUE", variable.values[0])
