@@ -12,9 +12,9 @@ fn check_story(source: Str) {
 test "a number that the writer typed is refused, in a text or a label" {
   choice = "* Go (turn to 3) -> b\n== b"
   expect complaint(check_story, "== a\nOr not.\{if not x}Turn to\n12.\{end}\n{choice}")
-    == "2: {own_number}"
+    == "2: {direction_in_scene}"
   expect complaint(check_story, "== a\nOr not.\{if x}Turn to\n12.\{end}\n{choice}")
-    == "5: {own_number}"
+    == "5: {direction_in_scene}"
   expect complaint(check_story, "== a\nYou turn to her, and then return to 12 Broad Street.")
     == "accepted"
 }
@@ -31,20 +31,22 @@ test "a number is refused if it's put together as the story is played, or worded
   )
 
   later = "* Hide -> b\nonly if x\n* Go -> b\n* {words} -> b\n== b"
-  expect complaint(check_story, "variable n: 7, 8\n== a\n{words}\n{later}") == "3: {own_number}"
-  expect complaint(check_story, "variable n: 7, 8\n== a\nRain.\n{later}") == "8: {own_number}"
+  expect complaint(check_story, "variable n: 7, 8\n== a\n{words}\n{later}")
+    == "3: {direction_in_scene}"
+  expect complaint(check_story, "variable n: 7, 8\n== a\nRain.\n{later}")
+    == "8: {direction_in_scene}"
 }
 
 test "a paragraph that could be taken for a passage's heading is refused" {
   expect complaint(check_story, "== a\nPart one ends.\n\n— 2 —\n\nPart two begins.")
-    == "2: {own_heading}"
-  expect complaint(check_story, "== a\n—\u{a0}2\u{a0}—") == "2: {own_heading}"
+    == "2: {typed_heading}"
+  expect complaint(check_story, "== a\n—\u{a0}2\u{a0}—") == "2: {typed_heading}"
   expect complaint(check_story, "== a\nShe counts — 2 — and stops.\n\n— So —") == "accepted"
 }
 
 test "of several numbers, the first in the file is named, and not the first that's read" {
   expect complaint(check_story, "== a\n-> c\n== b\nTurn to 4.\n== c\nTurn to 5.\n-> b")
-    == "4: {own_number}"
+    == "4: {direction_in_scene}"
 }
 
 test "a number is refused after the story's own words too, and still after the English ones" {
@@ -57,19 +59,32 @@ test "a number is refused after the story's own words too, and still after the E
     "Turn to 12.",
   )
 
-  expect complaint(check_story, "turn to: lọ sí\n== a\n{words}") == "3: {own_number}"
-  expect complaint(check_story, "turn to: Lọ\u{a0}Sí\n== a\n* {words} -> a") == "4: {own_number}"
+  expect complaint(check_story, "turn to: lọ sí\n== a\n{words}") == "3: {direction_in_scene}"
+  expect complaint(check_story, "turn to: Lọ\u{a0}Sí\n== a\n* {words} -> a")
+    == "4: {direction_in_scene}"
 }
 
 test "a number is refused after own words that overlap themselves" {
   expect complaint(check_story, "turn to: waka waka\n== a\nKwaka waka waka 12.")
-    == "3: {own_number}"
+    == "3: {direction_in_scene}"
 }
 
 test "a number is accepted after words that aren't the story's own for 'turn to'" {
   expect complaint(check_story, "turn to: lọ\n== a\nLọ sí 12. Ọpọlọ 2, ọ̀pọ̀lọ 3. Lo 4. Lọ̀ 5. Lọ.")
     == "accepted"
   expect complaint(check_story, "the end: lọ sí\n== a\nLọ sí 12.") == "accepted"
+}
+
+test "an accent just before them hides a story's own words, but not the English ones" {
+  expect complaint(check_story, "turn to: lọ\n== a\nỌ̀lọ 3.") == "accepted"
+  expect complaint(check_story, "turn to: lọ\n== a\nỌ̀turn to 3.") == "3: {direction_in_scene}"
+}
+
+test "an English number in the title comes after mistakes above it, and before those below" {
+  expect complaint(check_story, "title: Turn to 12\nOnce\n== a") == "2: {direction_in_title}"
+  expect complaint(check_story, "Once\ntitle: Turn to 12\n== a").starts_with("2: expected 'title:'")
+  expect complaint(check_story, "the end: Turn to 1\ntitle: Turn to 12\n== a")
+    == "3: {direction_in_title}"
 }
 
 test "the title and a story's own words can't have a number, whichever line comes first" {
@@ -82,8 +97,8 @@ test "the title and a story's own words can't have a number, whichever line come
   )
 
   expect complaint(check_story, "{lines}\n== a\n-> b\n== b\nTurn to 3.")
-    == "{line}: {number_in_phrase}"
-  expect complaint(check_story, "the end: — 2 —\n== a") == "2: {own_heading}"
+    == "{line}: {direction_in_phrase}"
+  expect complaint(check_story, "the end: — 2 —\n== a") == "2: {typed_heading}"
 }
 
 test "a story's own words can have a number if no reader is shown them" {

@@ -1,4 +1,4 @@
-// Puts a number of the writer's own into a story, at any place and under any condition.
+// Puts a typed number into a story, at any place and under any condition.
 import random
 import ./tales { Arm, Check, Part, Tale }
 import ./writer { word }

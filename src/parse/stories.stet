@@ -100,11 +100,9 @@ fn add_declaration(edit story: Story, line: Line) {
     story.variables.push(variables.parse(edit tokens, story.variables))
   } else if line.text.strip_prefix("title:") is some(title) {
     if story.title is not none { fail line.mistake("the story already has a title") }
-    if typed_numbers.has_direction(title, own_words: none) {
-      fail line.mistake("the title says to turn to a number. Reword it, or spell the number out")
-    }
-
-    story.title = Phrase { line: line.number, text: spacing.tidy(title) }
+    phrase = Phrase { line: line.number, text: spacing.tidy(title) }
+    typed_numbers.check_title(phrase)
+    story.title = phrase
   } else if declares(line, "turn to") {
     story.turn_to = parse_own_words(line, "turn to", story.turn_to, max_turn_to_columns)
   } else if declares(line, "the end") {
