@@ -2,19 +2,8 @@
 import scan
 import /src/story { Branch, Condition, Mistake, Piece, Variable, always_true }
 import ./conditions
+import ./lines { Line }
 import ./tokens { Tokens }
-
-// A line of the story's file, without the spaces at its ends. Any invisible characters at its start
-// are kept apart, so that they can't hide what kind of line it is. Only prose prints them.
-pub data Line {
-  number: Int,
-  text: Text,
-  invisible_start: Text = "",
-  follows_commented_choice: Bool = false,  // Only comments and blank lines come between them.
-}
-
-pub fn Line.tokens(self) -> Tokens { Tokens(@text, @number) }
-pub fn Line.mistake(self, message: Str) -> Mistake { Mistake { line: @number, message } }
 
 type Markup = piece(Piece) | open(Condition) | else_if(Condition) | otherwise | end
 type Mark { line: Int, markup: Markup }
@@ -24,17 +13,32 @@ type Mark { line: Int, markup: Markup }
 pub fn parse(lines: [Line], variables: [Variable]) -> List<Piece> {
   var marks = Deque<Mark>()
   for line in lines {
-    typed = line.invisible_start + line.text
-    var scanner = scan.new(typed)
-    while not scanner.is_at_end() {
-      markup = next_markup(edit scanner, line.number, variables)
-      marks.push_back(Mark { line: line.number, markup })
-    }
-
-    gap: Text = if line.text.is_empty() { "\n" } else { " " }
-    marks.push_back(Mark { line: line.number, markup: :piece(:words(gap)) })
+    if line.is_comment() { continue }
+    add_marks(edit marks, line.invisible_start + line.text, line.number, variables)
   }
 
+  assemble(marks)
+}
+
+pub fn parse_label(label: Str, line: Int, variables: [Variable]) -> List<Piece> {
+  var marks = Deque<Mark>()
+  add_marks(edit marks, label, line, variables)
+  assemble(marks)
+}
+
+// Adds the words and tags of one line, and then the gap that its end makes.
+fn add_marks(edit marks: Deque<Mark>, typed: Str, line: Int, variables: [Variable]) {
+  var scanner = scan.new(typed)
+  while not scanner.is_at_end() {
+    marks.push_back(Mark { line, markup: next_markup(edit scanner, line, variables) })
+  }
+
+  gap: Text = if typed.is_empty() { "\n" } else { " " }
+  marks.push_back(Mark { line, markup: :piece(:words(gap)) })
+}
+
+// Matches each {if} with its {else} and {end}.
+fn assemble(take marks: Deque<Mark>) -> List<Piece> {
   pieces = parse_pieces(edit marks) catch TooDeep(_) {
     fail Mistake { line: marks[0].line, message: "this \{if} is nested too deeply" }
   }

@@ -5,9 +5,7 @@ const declared: List<Variable> = [Variable { name: "coins", values: ["0", "1", "
 
 // What a reader with so many coins sees, or else the mistake.
 fn shown(source: Str, coins: Value = 0) -> Text {
-  var lines = List<Line>()
-  for index, text in source.lines() { lines.push(Line { number: index + 1, text }) }
-  pieces = parse(lines, declared) catch Mistake(e) { return "{e.line}: {e.message}" }
+  pieces = parse(lines.decode(source), declared) catch Mistake(e) { return "{e.line}: {e.message}" }
   story = Story { variables: declared, scenes: [Scene { line: 1, name: "a", text: pieces }] }
   play.view(story, Situation { scene: 0, values: [coins] }).wording.text
 }

@@ -1,37 +1,57 @@
-// Reads one scene: its prose, and then its choices, each with any rules on the lines below it.
+// Reads a story's scenes. Each has a heading, its prose, and then its choices, each with any rules
+// on the lines below it.
 import unicode
 import /src/spacing
 import /src/story { Change, Choice, Condition, Effect, Mistake, Scene, Variable, always_true }
 import ./conditions
-import ./prose { Line }
+import ./lines { Line }
+import ./prose
 import ./tokens { Tokens }
 import ./variables
 
 // All that a scene can refer to.
-pub data Names { variables: List<Variable>, scenes: Set<Text> }
+data Names { variables: List<Variable>, scenes: Set<Text> }
+
+// A scene that hasn't been parsed yet: its heading's line and name, and the lines below that.
+data Section { line: Int, name: Text, body: [Line] }
 
 type Rule = only_if(Condition) | effect(Effect)
 
-// `heading` has the scene's name, and `lines` are those below it.
-pub fn parse(heading: Line, lines: [Line], names: Names) -> Scene {
-  prose_size = lines.find_where(is_choice) else lines.size
-  for line in lines[..prose_size] { check_is_prose(line, names) }
-  text = prose.parse(lines[..prose_size], names.variables)
-  var choices = List<Choice>()
-  for line in lines[prose_size..] {
-    if is_choice(line) {
-      choices.push(parse_choice(line, names))
-    } else if not line.text.is_empty() {
-      add_rule(edit choices[choices.size - 1], line, names)
-    }
+// `source` has the story's lines from its first heading on.
+pub fn parse(source: [Line], declared: [Variable]) -> List<Scene> {
+  var sections = List<Section>(), names = Names { variables: declared, scenes: Set() }
+  for at, line in source {
+    if line.kind is not :heading { continue }
+    name = parse_heading(line)
+    if not names.scenes.add(name) { fail line.mistake("there's already a scene called '{name}'") }
+    (body, _) = lines.cut_before(source[at + 1..], :heading)
+    sections.push(Section { line: line.number, name, body })
   }
 
-  Scene { line: heading.number, name: heading.text, text, choices }
+  sections.map(section => parse_scene(section, names))
 }
 
-fn is_choice(line: Line) -> Bool {
-  rest = line.text.strip_prefix("*") else return line.text.starts_with("->")
-  rest.chars.first() is some(next) and next.is_space()
+fn parse_heading(line: Line) -> Text {
+  var tokens = line.tokens()
+  tokens.expect_sign("==")
+  name = tokens.name("the scene's name")
+  tokens.expect_end()
+  name
+}
+
+fn parse_scene(section: Section, names: Names) -> Scene {
+  (prose_lines, choice_lines) = lines.cut_before(section.body, :choice)
+  for line in prose_lines {
+    if line.kind is :other { check_is_prose(line, names) }
+  }
+
+  text = prose.parse(prose_lines, names.variables)
+  Scene {
+    line: section.line,
+    name: section.name,
+    text,
+    choices: parse_choices(choice_lines, names),
+  }
 }
 
 // An instruction that's out of place would otherwise be printed in the book.
@@ -80,22 +100,43 @@ fn is_declaration(line: Line) -> Bool {
   tokens.eat_word("variable") and variables.is_declaration(tokens)
 }
 
+// `source` has the scene's lines from its first choice on.
+fn parse_choices(source: [Line], names: Names) -> List<Choice> {
+  var choices = List<Choice>(), is_below_commented_choice = false
+  for line in source {
+    match line.kind {
+      :choice => {
+        choices.push(parse_choice(line, names))
+        is_below_commented_choice = false
+      }
+      :commented_choice => is_below_commented_choice = true
+      :other => {
+        var tokens = line.tokens()
+        if is_below_commented_choice and eat_rule_keyword(edit tokens) {
+          fail line.mistake("this is below a commented-out choice, so it must be commented out too")
+        }
+
+        add_rule(edit choices[choices.size - 1], line, names)
+      }
+      :blank | :comment => {}
+      :heading => panic("a scene ends at the next heading")
+    }
+  }
+
+  choices
+}
+
 fn parse_choice(line: Line, names: Names) -> Choice {
   (before, some(after)) = line.text.cut_text("->")
     else fail line.mistake(`a choice has to end with '-> scene'. To print a star, write '\*'`)
 
   name = spacing.trim(after)
   target = names.scenes.position(name) else fail line.mistake("there's no scene called '{name}'")
-  label = Line { number: line.number, text: spacing.trim(before.trim_prefix("*")) }
-  Choice { line: line.number, label: prose.parse([label], names.variables), target }
+  label = prose.parse_label(spacing.trim(before.trim_prefix("*")), line.number, names.variables)
+  Choice { line: line.number, label, target }
 }
 
 fn add_rule(edit choice: Choice, line: Line, names: Names) {
-  var tokens = line.tokens()
-  if line.follows_commented_choice and eat_rule_keyword(edit tokens) {
-    fail line.mistake("this is below a commented-out choice, so it must be commented out too")
-  }
-
   match parse_rule(line, names) {
     :effect(effect) => choice.effects.push(effect)
     :only_if(condition) => {
