@@ -1,12 +1,11 @@
-// Reads a story's scenes. Each has a heading, its prose, and then its choices, each with any rules
-// on the lines below it.
+// Reads a story's scenes. Each has a heading, its prose, and then its choices, each with any
+// instructions on the lines below it.
 import unicode
 import /src/spacing
-import /src/story { Change, Choice, Condition, Effect, Mistake, Scene, Variable, always_true }
-import ./conditions
+import /src/story { Choice, Mistake, Scene, Variable, always_true }
+import ./instructions
 import ./lines { Line }
 import ./prose
-import ./tokens { Tokens }
 import ./variables
 
 // All that a scene can refer to.
@@ -14,8 +13,6 @@ data Names { variables: List<Variable>, scenes: Set<Text> }
 
 // A scene that hasn't been parsed yet: its heading's line and name, and the lines below that.
 data Section { line: Int, name: Text, body: [Line] }
-
-type Rule = only_if(Condition) | effect(Effect)
 
 // `source` has the story's lines from its first heading on.
 pub fn parse(source: [Line], declared: [Variable]) -> List<Scene> {
@@ -57,7 +54,8 @@ fn parse_scene(section: Section, names: Names) -> Scene {
 // An instruction that's out of place would otherwise be printed in the book.
 fn check_is_prose(line: Line, names: Names) {
   if line.text.contains("->") { fail line.mistake("a choice has to begin with '* '") }
-  if is_rule(line, names) { fail line.mistake("this belongs below a choice") }
+  likeness = instructions.likeness(line, names.variables)
+  if likeness is :whole { fail line.mistake("this belongs below a choice") }
   if is_declaration(line) { fail line.mistake("this belongs above the first scene") }
   if has_bare_arrow(line) {
     fail line.mistake(`write '->' for a choice. To print an arrow, write '\→'`)
@@ -67,7 +65,7 @@ fn check_is_prose(line: Line, names: Names) {
     fail line.mistake(`a comment needs a line of its own. To print the slashes, write '\//'`)
   }
 
-  if begins_like_a_rule(line, names) {
+  if likeness is :near {
     fail line.mistake(
       "this looks like an instruction, which has to be spelled right and go below a choice."
         + " To print it, begin the line with a backslash"
@@ -78,21 +76,6 @@ fn check_is_prose(line: Line, names: Names) {
 // A backslash that's escaped itself doesn't escape the arrow after it.
 fn has_bare_arrow(line: Line) -> Bool {
   line.text.replace(`\\`, "").replace(`\→`, "").contains("→")
-}
-
-fn begins_like_a_rule(line: Line, names: Names) -> Bool {
-  var tokens = line.tokens()
-  eat_rule_keyword(edit tokens) and names.variables.any(variable => tokens.eat_word(variable.name))
-}
-
-fn eat_rule_keyword(edit tokens: Tokens) -> Bool {
-  ["set", "raise", "lower"].any(verb => tokens.eat_word(verb))
-    or (tokens.eat_word("only") and tokens.eat_word("if"))
-}
-
-fn is_rule(line: Line, names: Names) -> Bool {
-  _ = parse_rule(line, names) catch Mistake(_) { return false }
-  true
 }
 
 fn is_declaration(line: Line) -> Bool {
@@ -111,12 +94,8 @@ fn parse_choices(source: [Line], names: Names) -> List<Choice> {
       }
       :commented_choice => is_below_commented_choice = true
       :other => {
-        var tokens = line.tokens()
-        if is_below_commented_choice and eat_rule_keyword(edit tokens) {
-          fail line.mistake("this is below a commented-out choice, so it must be commented out too")
-        }
-
-        add_rule(edit choices[choices.size - 1], line, names)
+        if is_below_commented_choice { refuse_instruction(line, names) }
+        add_instruction(edit choices[choices.size - 1], line, names)
       }
       :blank | :comment => {}
       :heading => panic("a scene ends at the next heading")
@@ -136,8 +115,15 @@ fn parse_choice(line: Line, names: Names) -> Choice {
   Choice { line: line.number, label, target }
 }
 
-fn add_rule(edit choice: Choice, line: Line, names: Names) {
-  match parse_rule(line, names) {
+// Below a commented-out choice, an instruction would otherwise go to the choice above that.
+fn refuse_instruction(line: Line, names: Names) {
+  if instructions.likeness(line, names.variables) is not :unlike {
+    fail line.mistake("this is below a commented-out choice, so it must be commented out too")
+  }
+}
+
+fn add_instruction(edit choice: Choice, line: Line, names: Names) {
+  match instructions.parse(line, names.variables) {
     :effect(effect) => choice.effects.push(effect)
     :only_if(condition) => {
       // Below an effect, it would seem to be about that effect, or to see what it did.
@@ -148,33 +134,4 @@ fn add_rule(edit choice: Choice, line: Line, names: Names) {
       choice.condition = condition
     }
   }
-}
-
-fn parse_rule(line: Line, names: Names) -> Rule {
-  var tokens = line.tokens()
-  if tokens.eat_word("only") {
-    tokens.expect_word("if")
-    return :only_if(conditions.parse(edit tokens, names.variables))
-  }
-
-  (variable, change) = parse_change(edit tokens, names)
-  var effect = Effect { line: line.number, variable, change }
-  if tokens.eat_word("if") {
-    effect.condition = conditions.parse(edit tokens, names.variables)
-  }
-
-  tokens.expect_end()
-  :effect(effect)
-}
-
-fn parse_change(edit tokens: Tokens, names: Names) -> (Size, Change) {
-  if tokens.eat_word("raise") { return (tokens.variable(names.variables), :raise) }
-  if tokens.eat_word("lower") { return (tokens.variable(names.variables), :lower) }
-  if not tokens.eat_word("set") {
-    fail tokens.mistake("expected another choice, 'only if', 'set', 'raise' or 'lower'")
-  }
-
-  variable = tokens.variable(names.variables)
-  tokens.expect_word("to")
-  (variable, :set(tokens.value(names.variables[variable])))
 }
