@@ -3,10 +3,10 @@
 import unicode
 import /src/spacing
 import /src/story { Choice, Mistake, Scene, Variable, always_true }
+import ./declarations
 import ./instructions
 import ./lines { Line }
 import ./prose
-import ./variables
 
 // All that a scene can refer to.
 data Names { variables: List<Variable>, scenes: Set<Text> }
@@ -56,7 +56,7 @@ fn check_is_prose(line: Line, names: Names) {
   if line.text.contains("->") { fail line.mistake("a choice has to begin with '* '") }
   likeness = instructions.likeness(line, names.variables)
   if likeness is :whole { fail line.mistake("this belongs below a choice") }
-  if is_declaration(line) { fail line.mistake("this belongs above the first scene") }
+  if declarations.is_variable(line) { fail line.mistake("this belongs above the first scene") }
   if has_bare_arrow(line) {
     fail line.mistake(`write '->' for a choice. To print an arrow, write '\→'`)
   }
@@ -76,11 +76,6 @@ fn check_is_prose(line: Line, names: Names) {
 // A backslash that's escaped itself doesn't escape the arrow after it.
 fn has_bare_arrow(line: Line) -> Bool {
   line.text.replace(`\\`, "").replace(`\→`, "").contains("→")
-}
-
-fn is_declaration(line: Line) -> Bool {
-  var tokens = line.tokens()
-  tokens.eat_word("variable") and variables.is_declaration(tokens)
 }
 
 // `source` has the scene's lines from its first choice on.

@@ -201,6 +201,12 @@ test "any spaces can come between 'turn' and 'to', or 'the' and 'end'" {
     == parse("turn to: lọ\nthe end: ÒPIN\n== a")
 }
 
+test "no space can come before a declaration's colon" {
+  name = each("title", "turn to", "the end")
+  expect complaint(parse, "{name}{each(" ", "\u{a0}")}: A\n== a")
+    .starts_with("1: expected 'title:'")
+}
+
 test "inside a scene, a 'turn to:' or 'the end:' line is prose" {
   story = parse("== a\nturn to: lọ sí\nthe end:")
   expect story.language() == english
