@@ -9,7 +9,6 @@ import ./story { Language, english }
 // Unwrapped text is for a word processor, which breaks the lines itself.
 pub type Style = wrapped | unwrapped
 
-pub const lines_per_page = 40
 const columns = 64
 
 // This leaves room for the indent, some dots, "turn to" and a long number.

@@ -8,10 +8,10 @@ import ./compile
 import ./explore { Stuck, TooManySituations }
 import ./layout
 import ./pages
-import ./paging
+import ./paging { Edition }
 import ./parse/stories
 import ./report
-import ./story { Language, Mistake }
+import ./story { Mistake, Story }
 import ./typed_numbers
 import ./warnings
 
@@ -30,6 +30,10 @@ data Options {
 
 Options is cli.Cli { story as "STORY", out as "-o --out" }
 
+fn Options.style(self) -> layout.Style {
+  if @no_wrap { :unwrapped } else { :wrapped }
+}
+
 type Failure { exit_code: u8, message: Text }
 
 const bad_story: u8 = 1
@@ -37,17 +41,20 @@ const bad_command: u8 = 2
 const lost_output: u8 = 3
 
 fn main() -> u8 {
-  // Apart from --help, only these two print or save anything: once in all, and after compiling.
-  claim never uses Stdout except [write_book, write_pages, cli.read, cli.report]
-  claim never uses files except [write_book, write_pages, files.read]
-  claim write_book.calls.size + write_pages.calls.size <= 1
-  claim before write_book(_, _, _, _, _) { compile.compile returned _ }
+  // Apart from --help, only `write_book` prints or saves anything. It's called once at most, and
+  // after compiling, so a story that's refused doesn't get part of a book.
+  claim never uses Stdout except [write_book, cli.read, cli.report]
+  claim never uses files except [write_book, files.read]
+  claim write_book.calls.size <= 1
+  claim before write_book(_, _, _, _) { compile.compile returned _ }
 
-  // The book that's written is one that was checked for typed numbers.
-  claim before write_book(_, written, _, _, _) { typed_numbers.check(finished: written) returned _ }
-  claim before write_pages(written, _) {
-    any paging.paginate(_, compiled, _) returned edition {
-      edition.printed_pages() == written and typed_numbers.check(finished: compiled.book) returned _
+  // The book that's written is one that was checked for typed numbers, and so is one that's paged.
+  claim before write_book(_, written, _, _) { typed_numbers.check(finished: written) returned _ }
+  claim before write_book(_, _, edition, _) {
+    if edition is some(written) {
+      any paging.paginate(_, compiled, _) returned paged {
+        identical(paged, written) and typed_numbers.check(finished: compiled.book) returned _
+      }
     }
   }
 
@@ -103,66 +110,56 @@ fn run(options: Options) {
     }
   }
 
-  // A story that's refused doesn't get part of a book.
-  claim before io.save_or_print(_, _) { compile.compile returned _ }
-
   story = stories.parse(read_story(options))
   compiled = compile.compile(story, options.limit, options.seed)
   typed_numbers.check(story, compiled.explored, compiled.book)
-  page_length = options.lines else layout.lines_per_page
-  var page_count: Int? = none
-  if options.paged {
-    edition = paging.paginate(story, compiled, page_length)
-    write_pages(edition.printed_pages(), options)
-    page_count = edition.page_count()
+  page_length = options.lines else pages.default_length
+  edition: Edition? = if options.paged {
+    paging.paginate(story, compiled, page_length)
   } else {
-    style: layout.Style = if options.no_wrap { :unwrapped } else { :wrapped }
-    write_book(story.title?.text, compiled.book, style, story.language(), options)
+    none
   }
+
+  write_book(story, compiled.book, edition, options)
 
   for warning in warnings.find(story, compiled.explored) {
     io.print_error("warning: {report.mistake_text(options.story.path().display(), warning)}")
   }
 
-  io.print_error(report.summary(story, compiled, page_length, page_count))
+  io.print_error(report.summary(story, compiled, page_length, edition?.page_count()))
 }
 
 fn read_story(options: Options) -> List<u8> {
   io.read(options.story.path()) catch e { fail Failure { exit_code: bad_command, message: "{e}" } }
 }
 
-fn write_book(
-  title: Text?,
-  finished: Book,
-  style: layout.Style,
-  language: Language,
-  options: Options,
-) {
+// With --paged, `edition` has the book's pages, and those are written in its place.
+fn write_book(story: Story, finished: Book, edition: Edition?, options: Options) {
   claim if succeeds and options.out is none {
-    io.printed() == layout.printed_book(title, finished.passages, style, language)
+    io.printed() == match edition {
+      some(paged) => paged.printed_pages().flat_map(text => text.bytes)
+      none =>
+        layout.printed_book(story.title?.text, finished.passages, options.style(), story.language())
+    }
   }
 
   {
     protect_story(options)
-    io.save_or_print(options.out?.path(), add => {
-      if title is some(text) { add(layout.title_text(text, style)) }
-      for position, passage in finished.passages {
-        add(layout.passage_text(passage, position, style, language))
-      }
+    io.save_or_print(options.out?.path(), add => match edition {
+      some(paged) => for text in paged.printed_pages() { add(text) }
+      none => add_unpaged(story, finished, options.style(), add)
     })
   } catch io.Error(e) {
-    fail unwritten(e)
+    fail Failure { exit_code: lost_output, message: "can't write the book: {e}" }
   }
 }
 
-fn write_pages(texts: [Text], options: Options) {
-  claim if succeeds and options.out is none { io.printed() == texts.flat_map(text => text.bytes) }
-
-  {
-    protect_story(options)
-    io.save_or_print(options.out?.path(), add => for text in texts { add(text) })
-  } catch io.Error(e) {
-    fail unwritten(e)
+// It goes a passage at a time, so that a long book is never all in memory as text.
+fn add_unpaged(story: Story, finished: Book, style: layout.Style, add: fn([u8]) fails io.Error) {
+  language = story.language()
+  if story.title is some(title) { add(layout.title_text(title.text, style)) }
+  for position, passage in finished.passages {
+    add(layout.passage_text(passage, position, style, language))
   }
 }
 
@@ -170,8 +167,4 @@ fn protect_story(options: Options) {
   if options.out is some(out) and io.is_same_file(out.path(), options.story.path()) {
     fail Failure { exit_code: bad_command, message: "the book would overwrite the story" }
   }
-}
-
-fn unwritten(cause: io.Error) -> Failure {
-  Failure { exit_code: lost_output, message: "can't write the book: {cause}" }
 }

@@ -10,6 +10,9 @@ import ./story { Language }
 // The most lines on a page.
 pub type Length = Int where 10 <= it <= 200
 
+// This is for when --lines isn't given. The report counts an unpaged book's pages by it too.
+pub const default_length: Length = 40
+
 // A blank page has no blocks.
 pub type Page = List<Block>
 
