@@ -1,6 +1,6 @@
 // Cuts a passage's printed text at each place where a page may end.
 import ./book { Passage }
-import ./layout
+import ./layout { SetPassage }
 import ./story { Language }
 
 // Lines that stay together, from the passage at `position`. Each ends with a line feed. `gap`
@@ -19,14 +19,14 @@ pub fn cut(passage: Passage, position: Size, language: Language) -> List<Block> 
     == layout.passage_text(passage, position, :wrapped, language).bytes
   claim every block in result { block.position == position }
 
-  text = layout.passage_text(passage, position, :wrapped, language)
-  prose_start = text.cut_text("\n\n").0.size + 2
-  prose_end = text.trim_end().cut_last_text("\n\n").0.size
+  SetPassage { text, prose_start, prose_end } =
+    layout.set_passage(passage, position, :wrapped, language)
   var blocks = List<Block>(), start = 0
-  for at in prose_start + 1..prose_end {
+  for at in prose_start..prose_end {
     invariant 0 <= start <= text.size and blocks.flat_map(with_gap) == text.bytes[..start]
 
-    if text[at - 1] == '\n' and text[at] != '\n' {
+    is_first_line = at == prose_start
+    if begins_a_line(text, at) and not is_first_line {
       blocks.push(block_of(text[start..at], position))
       start = at
     }
@@ -35,6 +35,9 @@ pub fn cut(passage: Passage, position: Size, language: Language) -> List<Block> 
   blocks.push(block_of(text[start..], position))
   blocks
 }
+
+// A blank line doesn't count, since it belongs to the gap of the block above.
+fn begins_a_line(text: Str, at: Int) -> Bool { text[at - 1] == '\n' and text[at] != '\n' }
 
 fn block_of(piece: Str, position: Size) -> Block {
   claim result.position == position and with_gap(result) == piece.bytes

@@ -40,7 +40,7 @@ pub fn compile(story: Story, limit: Limit, seed: Int) -> Compiled {
   explored = explore.explore(story, limit)
   merged = merge.merge(explored.draft)
   language = story.language()
-  lines = merged.book.passages.map(passage => layout.line_count(passage, language))
+  lines = merged.book.passages.map(passage => layout.passage_height(passage, language))
   Compiled {
     book: shuffle.shuffle(merged.book, seed),
     lines: lines.sum(),

@@ -117,7 +117,8 @@ test "between them, the variables are charged for all but the longest copy of ev
     var extra_lines = 0
     for scene, own in copies {
       if copies.any((other, theirs) => other != scene and theirs.has_any(own)) { continue }
-      lengths = own.keys().map(at => layout.line_count(merged.book.passages[at], english)).sorted()
+      lengths =
+        own.keys().map(at => layout.passage_height(merged.book.passages[at], english)).sorted()
       extra_lines += lengths[..lengths.size - 1].sum()
     }
 

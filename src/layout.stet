@@ -28,15 +28,31 @@ pub fn title_page(title: Str) -> Text {
   if title.is_empty() { "" } else { "{title_text(title, :wrapped).trim_end()}\n" }
 }
 
-// This includes the gap below the passage.
+// A passage's text, with the gap below it. Its heading comes before `prose_start`, and its choices
+// or THE END begin at `prose_end`.
+pub data SetPassage { text: Text, prose_start: Size, prose_end: Size }
+
 pub fn passage_text(passage: Passage, position: Size, style: Style, language: Language) -> Text {
   claim result.bytes == printed_passage(passage, position, style, language)
 
+  set_passage(passage, position, style, language).text
+}
+
+pub fn set_passage(
+  passage: Passage,
+  position: Size,
+  style: Style,
+  language: Language,
+) -> SetPassage {
+  claim result.text.bytes == printed_passage(passage, position, style, language)
+
   var text = centered("— {number(position)} —", style) + "\n\n"
+  prose_start = text.size
   add_prose(edit text, passage.wording.text, style)
+  prose_end = text.size
   add_choices(edit text, passage, style, language)
   if passage.targets.is_empty() { text.add("{centered(language.the_end, style)}\n") }
-  text + "\n\n"
+  SetPassage { text: text + "\n\n", prose_start, prose_end }
 }
 
 fn add_prose(edit text: Text, prose: Str, style: Style) {
@@ -61,8 +77,9 @@ fn add_choices(edit text: Text, passage: Passage, style: Style, language: Langua
   }
 }
 
-pub fn line_count(passage: Passage, language: Language) -> Size {
-  passage_text(passage, 0, :wrapped, language).count("\n")
+// The lines that a passage takes in the wrapped layout, with the gap below it.
+pub fn passage_height(passage: Passage, language: Language) -> Size {
+  height(passage_text(passage, 0, :wrapped, language))
 }
 
 pub fn height(text: Str) -> Size { text.bytes.count(byte => byte == '\n') }
