@@ -3,6 +3,7 @@ import graph { UnionFind }
 import ./needs
 import ./play { Situation }
 import ./story { Story, Value }
+import ./visits
 
 pub data Cost { variable: Text, passages: Int, lines: Int, worst_scene: Text? }
 
@@ -154,11 +155,10 @@ fn copies_by_scene(story: Story, situations: [Situation], passage_of: [Size]) ->
     }
   }
 
-  var visits = List.filled(story.scenes.size, List<Size>())
-  for position, situation in situations { visits[situation.scene].push(position) }
+  visits_to = visits.by_scene(story, situations)
   for scene, edit copies in scenes {
-    copies.deciding.retain(variable => varies(variable, situations, visits[scene]))
-    for position in visits[scene] {
+    copies.deciding.retain(variable => visits.varies(variable, situations, visits_to[scene]))
+    for position in visits_to[scene] {
       var values = List.filled(story.variables.size, Value(0))
       for variable in copies.deciding { values[variable] = situations[position].values[variable] }
       copies.passages.put(values, passage_of[position])
@@ -166,11 +166,4 @@ fn copies_by_scene(story: Story, situations: [Situation], passage_of: [Size]) ->
   }
 
   scenes
-}
-
-// Whether it has more than one value among the situations at these positions.
-fn varies(variable: Size, situations: [Situation], positions: [Size]) -> Bool {
-  first = positions.first() else return false
-  value = situations[first].values[variable]
-  positions.any(position => situations[position].values[variable] != value)
 }

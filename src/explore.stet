@@ -7,6 +7,7 @@ import ./meaning { Listing, remembered }
 import ./needs { remembered_outcome }
 import ./play { Situation, Wording }
 import ./story { Mistake, Story }
+import ./visits
 
 pub type Limit = Int where it >= 1
 
@@ -69,7 +70,7 @@ pub fn explore(story: Story, limit: Limit) -> Exploration {
 
     targets = positions_in(edit found, shown.next)
     proof is_over(story, found, limit)
-    if found.size > limit { fail too_many(story, found, limit) }
+    if found.size > limit { fail too_many(story, found.into_list(), limit) }
     passage = Passage { wording: share(edit wordings, shown.wording), targets }
     proof one_more_shows(story, known, found.keys(), passages, passage)
     proof new_ones_follow(passages, passage, known.size, found.size)
@@ -130,15 +131,12 @@ fn steps_to(goal: Size, story: Story, found: Set<Situation>, passages: [Passage]
   steps.reversed()
 }
 
-fn too_many(story: Story, found: Set<Situation>, limit: Limit) -> TooManySituations {
-  var counts = List.filled(story.scenes.size, 0)
-  for situation in found { counts[situation.scene] += 1 }
-  busiest = counts.find_max_by(count => count) else panic("a story has a scene")
-  there = found.filter(situation => situation.scene == busiest)
+fn too_many(story: Story, situations: [Situation], limit: Limit) -> TooManySituations {
+  visits_to = visits.by_scene(story, situations)
+  busiest = visits_to.find_max_by(there => there.size) else panic("a story has a scene")
   var variables = List<Text>()
   for index, variable in story.variables {
-    first = there.key_at(0).values[index]
-    if there.any(situation => situation.values[index] != first) { variables.push(variable.name) }
+    if visits.varies(index, situations, visits_to[busiest]) { variables.push(variable.name) }
   }
 
   TooManySituations { limit, scene: story.scenes[busiest].name, variables }

@@ -2,26 +2,26 @@
 import graph { Graph }
 import ./explore { Exploration }
 import ./story { Mistake, Story }
+import ./visits
 
 // They come in the order of the story's lines.
 pub fn find(story: Story, explored: Exploration) -> List<Mistake> {
-  var visits = List.filled(story.scenes.size, List<Size>())
-  for position, situation in explored.situations { visits[situation.scene].push(position) }
+  visits_to = visits.by_scene(story, explored.situations)
   can_end = can_reach_an_ending(explored)
   var found = List<Mistake>()
   for index, scene in story.scenes {
-    if visits[index].is_empty() {
+    if visits_to[index].is_empty() {
       found.push(Mistake { line: scene.line, message: "no reader can reach '{scene.name}'" })
       continue
     }
 
-    if visits[index].any(position => not can_end[position]) {
+    if visits_to[index].any(position => not can_end[position]) {
       message = "a reader can be left in '{scene.name}' with no way to an ending"
       found.push(Mistake { line: scene.line, message })
     }
 
     for choice in scene.choices {
-      if not visits[index].any(
+      if not visits_to[index].any(
         position => choice.condition.holds(explored.situations[position].values)
       ) {
         found.push(Mistake { line: choice.line, message: "this choice is never on offer" })
