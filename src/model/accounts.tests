@@ -42,7 +42,7 @@ fn charge(
   var by_scene = List.filled(tale.scenes.size, 0)
   for scene in 0..tale.scenes.size {
     copies = found_at.filter((state, _) => state.scene == scene)
-    for (a, b) in confused(copies, needed_variables(tale, scene, copies).filter(is_remembered)) {
+    for (a, b) in confused(copies, deciding_variables(tale, scene, copies).filter(is_remembered)) {
       touched = piles.filter(pile => pile.has(a) or pile.has(b))
       piles.retain(pile => not touched.has(pile))
       piles.push(touched.flat_map(pile => pile))
@@ -71,17 +71,17 @@ fn confused(copies: Map<State, Int>, known: [Int]) -> Set<(Int, Int)> {
   pairs
 }
 
-// Those that may still be read, less any that the others make needless, starting from the last.
-fn needed_variables(tale: Tale, scene: Int, copies: Map<State, Int>) -> List<Int> {
-  var needed = List<Int>()
+// Those that may still be consulted, less any that the others make redundant, from the last.
+fn deciding_variables(tale: Tale, scene: Int, copies: Map<State, Int>) -> List<Int> {
+  var deciding = List<Int>()
   for variable in 0..tale.variables.size {
-    if memory.may_be_consulted(tale, scene, variable) { needed.push(variable) }
+    if memory.may_be_consulted(tale, scene, variable) { deciding.push(variable) }
   }
 
-  for variable in needed.reversed() {
-    others = needed.filter(other => other != variable)
-    if confused(copies, others).is_empty() { needed = others }
+  for variable in deciding.reversed() {
+    others = deciding.filter(other => other != variable)
+    if confused(copies, others).is_empty() { deciding = others }
   }
 
-  needed
+  deciding
 }
