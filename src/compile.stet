@@ -40,11 +40,11 @@ pub fn compile(story: Story, limit: Limit, seed: Int) -> Compiled {
   explored = explore.explore(story, limit)
   merged = merge.merge(explored.draft)
   language = story.language()
-  lines = merged.book.passages.map(passage => layout.passage_height(passage, language))
+  heights = merged.book.passages.map(passage => layout.passage_height(passage, language))
   Compiled {
     book: shuffle.shuffle(merged.book, seed),
-    lines: lines.sum(),
-    costs: costs.variable_costs(story, explored.situations, merged.moved_to, lines),
+    lines: heights.sum(),
+    costs: costs.variable_costs(story, explored.situations, merged.moved_to, heights),
     explored,
   }
 }

@@ -6,37 +6,30 @@ import ./story { Story }
 
 pub data Cost { variable: Text, passages: Int, lines: Int, worst_scene: Text? }
 
-// `passage_of` has each situation's passage, and `lines` has each passage's length. The dearest
+// The book as it would be with some variables forgotten. The passages in each of `sets` would be
+// printed as one, the longest, and the book would then take `lines`.
+data Abridgment { sets: UnionFind, lines: Int }
+
+// `passage_of` has each situation's passage, and `heights` has each passage's lines. The dearest
 // variable comes first.
 pub fn variable_costs(
   story: Story,
   situations: [Situation],
   passage_of: [Size],
-  lines: [Size],
+  heights: [Size],
 ) -> List<Cost> {
-  claim is_ranking(result, story, lines.sum())
+  claim is_ranking(result, story, heights.sum())
 
-  var scenes = copies.by_scene(story, situations, passage_of)
+  scenes = copies.by_scene(story, situations, passage_of)
+  alone = costs_alone(story, scenes, heights)
+  in_turn = costs_in_turn(story, scenes, heights)
   var costs = List.filled_by(story.variables.size, variable => {
-    var sets = UnionFind()
-    cost_of(story, variable, scenes, lines, edit sets)
-  })
-
-  // Copies that differ by several variables at once may not be charged yet. So the variables are
-  // also forgotten one after another, from the last, which leaves one copy of each scene.
-  var sets = UnionFind(), saved = 0
-  for variable in reverse 0..story.variables.size {
-    invariant saved >= 0 and costs.size == story.variables.size
-    invariant every at, cost in costs {
-      cost.variable == story.variables[at].name and 0 <= cost.lines <= lines.sum()
+    if in_turn[variable].lines > alone[variable].lines {
+      in_turn[variable]
+    } else {
+      alone[variable]
     }
-
-    so_far = cost_of(story, variable, scenes, lines, edit sets)
-    in_turn = Cost { ..so_far, lines: so_far.lines - saved }
-    if in_turn.lines > costs[variable].lines { costs[variable] = in_turn }
-    saved = so_far.lines
-    for edit scene in scenes { scene.forget(variable) }
-  }
+  })
 
   costs.sort_by(cost => -cost.lines)
   costs
@@ -53,40 +46,89 @@ pub spec fn is_ranking(costs: [Cost], story: Story, book_lines: Int) -> Bool {
     and every cost in costs { 0 <= cost.lines <= book_lines }
 }
 
-// Joins the sets of copies that differ only by the variable. The lines are those of all but the
-// longest passage in each set, including any that were joined before.
-fn cost_of(
+// What each variable would save if it were the only one forgotten.
+fn costs_alone(story: Story, scenes: [Copies], heights: [Size]) -> List<Cost> {
+  claim result.size == story.variables.size
+  claim every at, cost in result {
+    cost.variable == story.variables[at].name and 0 <= cost.lines <= heights.sum()
+  }
+
+  List.filled_by(story.variables.size, variable => {
+    var abridgment = unabridged(heights)
+    abridgment.forget(story, variable, scenes, heights)
+  })
+}
+
+// What each would save once those that are declared after it had been forgotten. That ends with one
+// copy of each scene, so it also charges for copies that differ by several variables at once.
+fn costs_in_turn(story: Story, take scenes: List<Copies>, heights: [Size]) -> List<Cost> {
+  claim result.size == story.variables.size
+  claim every at, cost in result {
+    cost.variable == story.variables[at].name and cost.lines <= heights.sum()
+  }
+
+  var abridgment = unabridged(heights), costs = List<Cost>()
+  for variable in reverse 0..story.variables.size {
+    invariant abridgment.lines <= heights.sum() and costs.size == story.variables.size - variable
+    invariant every at, cost in costs {
+      cost.variable == story.variables[story.variables.size - 1 - at].name
+        and cost.lines <= heights.sum()
+    }
+
+    costs.push(abridgment.forget(story, variable, scenes, heights))
+    for edit scene in scenes { scene.forget(variable) }
+  }
+
+  costs.reversed()
+}
+
+fn unabridged(heights: [Size]) -> Abridgment {
+  Abridgment { sets: UnionFind(), lines: heights.sum() }
+}
+
+// Joins the copies that differ only by the variable, and returns what that saves.
+fn Abridgment.forget(
+  edit self,
   story: Story,
   variable: Size,
   scenes: [Copies],
-  lines: [Size],
-  edit sets: UnionFind,
+  heights: [Size],
 ) -> Cost {
   claim story.variables.get(variable)?.name == result.variable
-  claim 0 <= result.lines <= lines.sum()
+  claim 0 <= @lines <= heights.sum() and result.lines == old @lines - @lines
   claim result.passages >= 0 and (result.worst_scene is none) == (result.passages == 0)
 
   var passages = 0, most = 0, worst_scene: Text? = none
   for at, scene in scenes {
     invariant 0 <= most <= passages and (most == 0) == (passages == 0)
 
-    joined = scene.join_across(variable, edit sets)
+    joined = scene.join_across(variable, edit @sets)
     passages += joined
     if joined > most { (most, worst_scene) = (joined, story.scenes[at].name) }
   }
 
-  var longest = List.filled(lines.size, 0)
-  for passage, root in sets.labels(lines.size) {
-    invariant longest.size == lines.size and every length in longest { length >= 0 }
-    invariant 0 <= longest.sum() <= lines[..passage].sum()
-
-    longest[root] = max(longest[root], lines[passage])
-  }
-
+  lines_before = @lines
+  @lines = lines_of_longest(@sets.labels(heights.size), heights)
   Cost {
     variable: story.variables[variable].name,
     passages,
-    lines: lines.sum() - longest.sum(),
+    lines: lines_before - @lines,
     worst_scene,
   }
+}
+
+// Adds up the longest passage of each set. `set_of` names each passage's set by one of its
+// passages.
+fn lines_of_longest(set_of: [Size], heights: [Size]) -> Int {
+  claim 0 <= result <= heights.sum()
+
+  var longest = List.filled(heights.size, 0)
+  for passage, set in set_of {
+    invariant longest.size == heights.size and every height in longest { height >= 0 }
+    invariant 0 <= longest.sum() <= heights[..passage].sum()
+
+    longest[set] = max(longest[set], heights[passage])
+  }
+
+  longest.sum()
 }
