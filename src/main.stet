@@ -135,12 +135,17 @@ fn read_story(options: Options) -> List<u8> {
 
 // With --paged, `edition` has the book's pages, and those are written in its place.
 fn write_book(story: Story, finished: Book, edition: Edition?, options: Options) {
-  claim if succeeds and options.out is none {
-    io.printed() == match edition {
-      some(paged) => paged.printed_pages().flat_map(text => text.bytes)
-      none =>
-        layout.printed_book(story.title?.text, finished.passages, options.style(), story.language())
-    }
+  claim if succeeds and options.out is none and edition is some(paged) {
+    io.printed() == paged.printed_pages().flat_map(text => text.bytes)
+  }
+
+  claim if succeeds and options.out is none and edition is none {
+    io.printed() == layout.printed_book(
+      story.title?.text,
+      finished.passages,
+      options.style(),
+      story.language(),
+    )
   }
 
   {
