@@ -5,6 +5,25 @@ import /src/model/reader
 import /src/model/writer
 import ./helpers { ferry, printed_book, with_each_tale, with_story }
 
+const readme: [u8] = embed "../../README.md"
+const the_toll: [u8] = embed "../../examples/the-toll.story"
+
+// The text as README.md shows it, in an indented block of its own.
+fn as_block(text: Str) -> Text {
+  rows = text.trim_end().lines().map(line => "    {line}".trim_end() + "\n")
+  "\n\n{rows.join("")}\n"
+}
+
+test "README.md shows its first story, and the book and report that it gets" with scenarios {
+  with_story(the_toll, () => {
+    ran = run_command("story")
+    expect ran.exit_code == 0
+    for text in [the_toll.utf8_lossy(), ran.stdout, ran.stderr] {
+      expect readme.contains(as_block(text))
+    }
+  })
+}
+
 test "the printed book reads as the story does, and has no passage to spare" with scenarios {
   set_time_limit(120s)
   var with_copies = 0, with_merges = 0, with_wrapped_text = 0, with_wrapped_label = 0
