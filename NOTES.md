@@ -19,19 +19,16 @@
 11. No page has more lines than `--lines` allows.
 
 ## Other rules
-- The reader turns to a passage's number, and several passages can share a sheet. Without
-  `--paged`, pages are only counted to say what the book and its variables cost.
-- The limit counts situations before they're merged. A story that's over it is told which scene has
-  the most so far, and which needed variables differ there.
+- A story that's over the limit is told which scene has the most situations so far, and which needed
+  variables differ there.
 - Passages read alike only if their choices are in the same order. Different scenes can merge.
 - A line ends at any of Unicode's line breaks, such as a word processor's soft return or page break,
   and each counts toward the line numbers in messages.
 - Spare spaces and empty paragraphs are dropped, and names and text are put in Unicode's normal
   form C, even where a tag comes between a letter and its accent.
 - A space with no width is always dropped. A no-break space, or any other kind, is only kept inside a
-  word, as in "₦ 500". Any other invisible character, such as a joiner or a direction mark, is kept
-  unless its word has nothing to see. What's kept can keep two passages apart.
-- The invisible characters are the spaces, and those that Unicode calls default ignorable.
+  word, as in "₦ 500". The other invisible characters are those that Unicode calls default
+  ignorable, such as a joiner or a direction mark. One is kept unless its word has nothing to see.
 - A name is made of letters in any alphabet, digits, `_` and `-`, and its case matters. A variable
   can't be called `if`, `else`, `end` or `not`, and a value can't be called `not` or `at`.
 - "A few values" is taken to mean 256 at most. Values that are numbers have to be in rising order.
@@ -39,9 +36,7 @@
 - An invisible character after its `//` doesn't hide a commented-out choice. The first instruction
   below one is named, and is told to be commented out even if it has another mistake.
 - A choice's effects happen in order, and each one's `if` sees what the earlier ones did.
-- A story is refused if a reader could be offered none of a scene's choices, a choice without words
-  beside another, or one that would raise or lower a variable past its end. The message lists a
-  shortest way there.
+- A story that's refused for a mistake that a reader could meet is told a shortest way there.
 - A story is refused if its prose has a control character, a `->`, or a line that's a whole
   instruction, such as `set wet to yes`. Only one mistake is reported in a run.
 - These get a warning, and the book is still made: a scene that can't be reached or a choice that's
@@ -50,22 +45,19 @@
   `the end:`. Of several, the first in the file is named, except that an English one in the title
   always comes first. Capitals don't hide a "turn to 12" or a "lọ sí 12", but other accents make
   other words, so "lo si 12" is printed.
+- "Turn to 1960s gossip" counts as a typed number. "— 2 —" doesn't as a title, or with other dashes.
 - A story's own words are measured once their spare spaces are dropped, so words that are nothing but
   an accent count as empty. They have to fit even with `--no-wrap`, or if they're never printed.
 - If the words for "turn to" begin with a character that has no capital, such as an apostrophe, a
   choice without a label prints them as they are.
 - Among copies that differ only by one variable, it's charged for all but the longest. If forgetting
   it would save more once the variables declared after it were forgotten, it's charged that instead.
-  So where variables change together, always or mostly, the one that's declared first pays.
   One that will only be raised or lowered from there on isn't charged, though it's needed.
-- The wrapped layout is 64 columns wide, title included. A word is never split, so a very long one
-  sticks out.
-- Pages are counted in the wrapped layout, even with `--no-wrap`.
+- The wrapped layout is 64 columns wide, title included. The report counts its pages, even with
+  `--no-wrap`.
 - With `--paged`, a variable is still charged for its passages' own lines and the gaps below them,
   and not for running heads or for what's left blank.
-- A passage whose opening doesn't fit on a right-hand page can come next even if it's linked to one
-  there, since its heading falls on a new spread.
 - A `title:` with no words still takes pages 1 and 2, and both are blank.
 - Only what a reader could be shown has to fit on a page. Where scenes that need the most lines have
   merged, the first in the file is named. Any other reason to refuse the story is given first.
-- `--out` replaces its file all at once or not at all, and is refused if it names the story.
+- `--out` is refused if it names the story.
