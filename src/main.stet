@@ -148,23 +148,26 @@ fn write_book(story: Story, finished: Book, edition: Edition?, options: Options)
     )
   }
 
+  style = options.style()
+  language = story.language()
+
+  // An unpaged book goes a passage at a time, so that it's never all in memory as text. Its proof
+  // is far slower if the title is only added when there is one, or if the loop isn't over
+  // positions.
+  front: Text = if story.title is some(title) { layout.title_text(title.text, style) } else { "" }
   {
     protect_story(options)
     io.save_or_print(options.out?.path(), add => match edition {
       some(paged) => for text in paged.printed_pages() { add(text) }
-      none => add_unpaged(story, finished, options.style(), add)
+      none => {
+        add(front)
+        for position in 0..finished.passages.size {
+          add(layout.passage_text(finished.passages[position], position, style, language))
+        }
+      }
     })
   } catch io.Error(e) {
     fail Failure { exit_code: lost_output, message: "can't write the book: {e}" }
-  }
-}
-
-// It goes a passage at a time, so that a long book is never all in memory as text.
-fn add_unpaged(story: Story, finished: Book, style: layout.Style, add: fn([u8]) fails io.Error) {
-  language = story.language()
-  if story.title is some(title) { add(layout.title_text(title.text, style)) }
-  for position, passage in finished.passages {
-    add(layout.passage_text(passage, position, style, language))
   }
 }
 
